@@ -1,0 +1,45 @@
+// A small cinema for the other tests to start from.
+import time { Date }
+import ./calendar { Day, Thursday, Time }
+import ./week { Film, Promise, Screen, Showing, Version, Week }
+
+pub const first_date: Thursday = Date { year: 2027, month: 1, day: 14 }
+
+pub fn at(text: Str) -> Time { calendar.parse_time(text) else panic("that's a time") }
+
+// With their trailers, the films take two hours and an hour and three quarters.
+pub fn cinema() -> Week {
+  var built = Week.new()
+  for number in 1..=3 {
+    built.add_screen(Screen { name: "Sala {number}", seats: 200, cleaning_minutes: 20 })
+  }
+
+  built.add_film(Film {
+    title: "Río Bravo",
+    minutes: 105,
+    promise: Promise { dubbed: 2, subtitled: 1 },
+  })
+
+  built.add_film(Film { title: "La Niña", minutes: 90, promise: Promise { spanish: 1 } })
+  built
+}
+
+// A showing for 100 people.
+pub fn showing(
+  screen: Size,
+  start: Str,
+  day: Day = 0,
+  film: Size = 0,
+  version: Version = :dubbed,
+) -> Showing {
+  Showing { film, version, screen, day, start: at(start), percent_full: 50 }
+}
+
+pub fn cinema_with(showings: [Showing]) -> Week {
+  var built = cinema()
+  for each in showings {
+    built.add_showing(each) catch _ { panic("two start together") }
+  }
+
+  built
+}

@@ -1,0 +1,148 @@
+// One week's program, as the manager entered it. Everything else is worked out from this.
+import ./calendar { Day, Time }
+
+pub type Name = Text where not it.is_blank(), "can't be blank"
+pub type Minutes = Int where 0 <= it <= calendar.minutes_per_day
+pub type Length = Int where 1 <= it <= calendar.minutes_per_day
+pub type Percent = Int where 1 <= it <= 100
+
+// No cinema comes near this many seats, crews or showings of a film.
+pub const max_count = 99_999
+pub type Count = Int where 0 <= it <= max_count
+pub type Capacity = Int where 1 <= it <= max_count
+
+// The codes are the ones that Mexican listings use.
+pub table Version | code: Str | title: Str {
+  dubbed          | "DOB"     | "Dubbed"
+  subtitled       | "SUB"     | "Subtitled"
+  spanish         | "ESP"     | "In Spanish"
+}
+
+// How many showings in each version the distributor was promised.
+pub data Promise { dubbed: Count = 0, subtitled: Count = 0, spanish: Count = 0 }
+
+pub data Film { title: Name, minutes: Length, promise: Promise = Promise {} }
+pub data Screen { name: Name, seats: Capacity, cleaning_minutes: Length }
+
+// `film` and `screen` are positions in the week's lists. The trailers begin at `start`.
+pub data Showing {
+  film: Size,
+  version: Version,
+  screen: Size,
+  day: Day,
+  start: Time,
+  percent_full: Percent,
+}
+
+pub data House {
+  trailer_minutes: Minutes = 15,
+  crews: Capacity = 2,
+  lobby_capacity: Capacity = 300,
+  // How long before its start an audience is in the lobby.
+  arrival_minutes: Length = 20,
+  // The hours within which a start may be suggested.
+  first_start: Time = 11 * 60,
+  last_start: Time = 24 * 60 + 30,
+} where first_start <= last_start, "the first start is after the last"
+
+pub type Week {
+  pub house: House = House {},
+  pub readonly screens: List<Screen> = [],
+  pub readonly films: List<Film> = [],
+  pub readonly showings: List<Showing> = [],
+}
+  claim every showing in @showings {
+    showing.film < @films.size and showing.screen < @screens.size
+  }
+
+  // No showing is entered twice, which would count it twice toward its promise.
+  claim every i in 0..@showings.size {
+    every j in 0..@showings.size { i == j or not start_together(@showings[i], @showings[j]) }
+  }
+
+pub table Refusal | message: Str {
+  start_taken     | "That screen already has a showing at that very time."
+  in_use          | "It still has showings. Delete or change those first."
+}
+
+pub fn start_together(a: Showing, b: Showing) -> Bool {
+  claim result == (a.screen == b.screen and a.day == b.day and a.start == b.start)
+
+  (a.screen, a.day, a.start) == (b.screen, b.day, b.start)
+}
+
+pub fn Week.new() -> Week { Week {} }
+
+pub fn Week.add_screen(edit self, take screen: Screen) { @screens.push(screen) }
+
+pub fn Week.change_screen(edit self, index: Size, take screen: Screen) { @screens[index] = screen }
+
+pub fn Week.remove_screen(edit self, index: Size) {
+  require index < @screens.size
+
+  // Every showing stays on the screen that it was on.
+  claim @showings.size == old @showings.size
+  claim every i in 0..@showings.size {
+    @screens[@showings[i].screen] == (old @screens)[(old @showings)[i].screen]
+  }
+
+  if @showings.any(showing => showing.screen == index) { fail Refusal.in_use }
+  @screens.remove(index)
+  @showings = @showings.map(each => Showing { ..each, screen: after_removal(each.screen, index) })
+}
+
+pub fn Week.add_film(edit self, take film: Film) { @films.push(film) }
+
+pub fn Week.change_film(edit self, index: Size, take film: Film) { @films[index] = film }
+
+pub fn Week.remove_film(edit self, index: Size) {
+  require index < @films.size
+
+  // Every showing is still of the film that it was of.
+  claim @showings.size == old @showings.size
+  claim every i in 0..@showings.size {
+    @films[@showings[i].film] == (old @films)[(old @showings)[i].film]
+  }
+
+  if @showings.any(showing => showing.film == index) { fail Refusal.in_use }
+  @films.remove(index)
+  @showings = @showings.map(each => Showing { ..each, film: after_removal(each.film, index) })
+}
+
+fn after_removal(position: Size, removed: Size) -> Size {
+  if position > removed { position - 1 } else { position }
+}
+
+// A showing that clashes is accepted, since the manager may mean to move the other one.
+pub fn Week.add_showing(edit self, showing: Showing) {
+  require showing.film < @films.size and showing.screen < @screens.size
+
+  claim fails == (old @showings).any(other => start_together(other, showing))
+  claim @showings == if succeeds { old @showings + [showing] } else { old @showings }
+
+  if @showings.any(other => start_together(other, showing)) { fail Refusal.start_taken }
+  @showings.push(showing)
+}
+
+pub fn Week.change_showing(edit self, index: Size, showing: Showing) {
+  require index < @showings.size
+  require showing.film < @films.size and showing.screen < @screens.size
+
+  for at, other in @showings {
+    if at != index and start_together(other, showing) { fail Refusal.start_taken }
+  }
+
+  @showings[index] = showing
+}
+
+pub fn Week.remove_showing(edit self, index: Size) { @showings.remove(index) }
+
+// The positions of one screen's showings on one business day, earliest first.
+pub fn Week.lineup(self, day: Day, screen: Size) -> List<Size> {
+  var found = List<Size>()
+  for index, showing in @showings {
+    if showing.day == day and showing.screen == screen { found.push(index) }
+  }
+
+  found.sorted_by(index => @showings[index].start)
+}
