@@ -43,3 +43,31 @@ pub fn cinema_with(showings: [Showing]) -> Week {
 
   built
 }
+
+type ScreenNumber = Int where 0 <= it < 3
+type FiveMinuteMark = Int where 0 <= it < 120
+
+// A generated showing. They all fall in ten hours on three screens, so they often meet.
+pub data Draft {
+  screen: ScreenNumber,
+  mark: FiveMinuteMark,
+  is_short: Bool,
+  percent_full: week.Percent,
+}
+
+// A week of the first dozen drafts, without any that start together with an earlier one.
+pub fn drafted(drafts: [Draft]) -> Week {
+  var built = cinema()
+  for draft in drafts.first_items(12) {
+    built.add_showing(Showing {
+      film: if draft.is_short { 1 } else { 0 },
+      version: :dubbed,
+      screen: draft.screen,
+      day: 0,
+      start: at("15:00") + draft.mark * 5,
+      percent_full: draft.percent_full,
+    }) catch :start_taken {}
+  }
+
+  built
+}

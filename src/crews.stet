@@ -1,0 +1,92 @@
+// Gives each showing a crew to clean up after it.
+import ./timeline { Slot }
+import ./week { Capacity }
+
+// Crews are numbered from 0. The crew is free again at `until`.
+pub data Cleaning { crew: Size, from: Int, until: Int }
+
+// One of the crews cleans for as long as the screen needs, once the film is over.
+pub spec fn cleans(cleaning: Cleaning, slot: Slot, crews: Int) -> Bool {
+  cleaning.crew < crews
+    and cleaning.from >= slot.end
+    and cleaning.until == cleaning.from + slot.cleaning_minutes
+}
+
+pub spec fn can_both_be_done(a: Cleaning, b: Cleaning) -> Bool {
+  a.crew != b.crew or a.until <= b.from or b.until <= a.from
+}
+
+// Every showing is cleaned up after, and no crew is in two places at once.
+pub spec fn is_sound(rota: [Cleaning], slots: [Slot], crews: Int) -> Bool {
+  rota.size == slots.size
+    and (every i in 0..slots.size { cleans(rota[i], slots[i], crews) })
+    and every i in 0..slots.size {
+      every j in 0..slots.size { i == j or can_both_be_done(rota[i], rota[j]) }
+    }
+}
+
+// Returns a cleaning for each slot, in the same order. The crew that has been free the longest goes
+// next, and takes the dirty screen that's needed soonest.
+pub fn assign(slots: [Slot], crews: Capacity) -> List<Cleaning> {
+  claim is_sound(result, slots, crews)
+
+  needed_at = next_starts(slots)
+  var rota = List.filled(slots.size, Cleaning { crew: 0, from: 0, until: 0 })
+  var free_at = List.filled(min(crews, slots.size), Int.min_value())
+
+  // The film that ends first is last. Ties don't depend on the order in which showings were
+  // entered.
+  var dirty = List.filled_by(slots.size, i => i)
+  dirty.sort_by(i => (-slots[i].end, -slots[i].screen, -slots[i].start))
+
+  while not dirty.is_empty() {
+    invariant rota.size == slots.size and free_at.size <= crews
+    invariant every i in 0..slots.size {
+      dirty.has(i)
+        or (cleans(rota[i], slots[i], free_at.size) and rota[i].until <= free_at[rota[i].crew])
+    }
+
+    invariant every i in 0..slots.size {
+      every j in 0..slots.size {
+        i == j or dirty.has(i) or dirty.has(j) or can_both_be_done(rota[i], rota[j])
+      }
+    }
+
+    crew = free_at.find_min_by(minute => minute) else panic("there's a crew")
+    next = dirty.remove(most_urgent(dirty, slots, needed_at, free_at[crew]))
+    from = max(free_at[crew], slots[next].end)
+    rota[next] = Cleaning { crew, from, until: from + slots[next].cleaning_minutes }
+    free_at[crew] = rota[next].until
+  }
+
+  rota
+}
+
+// The position in `dirty` of the screen for a crew that's free at this minute. If no film is over
+// by then, the crew waits for the first to end.
+fn most_urgent(dirty: [Int], slots: [Slot], needed_at: [Int], free_at: Int) -> Size {
+  require not dirty.is_empty()
+
+  var best = dirty.size - 1
+  now = max(free_at, slots[dirty[best]].end)
+  for at, index in reverse dirty {
+    if slots[index].end > now { break }
+    if needed_at[index] < needed_at[dirty[best]] { best = at }
+  }
+
+  best
+}
+
+// When the next showing on each slot's screen starts. A screen's last is never needed.
+fn next_starts(slots: [Slot]) -> List<Int> {
+  var order = List.filled_by(slots.size, i => i)
+  order.sort_by(i => (slots[i].screen, slots[i].start))
+
+  var starts = List.filled(slots.size, Int.max_value())
+  for at in 1..order.size {
+    (earlier, later) = (order[at - 1], order[at])
+    if slots[earlier].screen == slots[later].screen { starts[earlier] = slots[later].start }
+  }
+
+  starts
+}

@@ -1,0 +1,40 @@
+// Puts all of the week's showings on one line of minutes, so that a late showing and the next
+// morning's can be compared like any other two.
+import ./calendar
+import ./week { Capacity, Length, Showing, Week }
+
+// What the rules need to know about a showing. Its times are minutes of the week.
+pub data Slot { screen: Size, start: Int, end: Int, cleaning_minutes: Length, people: Capacity }
+  where start < end
+
+pub spec fn describes(slot: Slot, showing: Showing, week: Week) -> Bool {
+  showing.screen < week.screens.size
+    and showing.film < week.films.size
+    and slot.screen == showing.screen
+    and slot.start == showing.day * 24 * 60 + showing.start
+    and slot.end == slot.start + week.house.trailer_minutes + week.films[showing.film].minutes
+    and slot.cleaning_minutes == week.screens[showing.screen].cleaning_minutes
+    and 0 <= slot.people * 100 - week.screens[showing.screen].seats * showing.percent_full < 100
+}
+
+// A slot for each showing, in the same order.
+pub fn slots_of(week: Week) -> List<Slot> {
+  claim result.size == week.showings.size
+  claim every i in 0..result.size { describes(result[i], week.showings[i], week) }
+
+  week.showings.map(showing => slot_of(week, showing))
+}
+
+fn slot_of(week: Week, showing: Showing) -> Slot {
+  require showing.screen < week.screens.size and showing.film < week.films.size
+
+  screen = week.screens[showing.screen]
+  start = calendar.minute_of_week(showing.day, showing.start)
+  Slot {
+    screen: showing.screen,
+    start,
+    end: start + week.house.trailer_minutes + week.films[showing.film].minutes,
+    cleaning_minutes: screen.cleaning_minutes,
+    people: (screen.seats * showing.percent_full).ceil_div(100),
+  }
+}
