@@ -1,0 +1,40 @@
+// Counts the people in the lobby. An audience waits there for some minutes, until its start.
+import ./timeline { Slot }
+import ./week { Length }
+
+pub spec fn is_waiting(slot: Slot, arrival_minutes: Int, minute: Int) -> Bool {
+  slot.start - arrival_minutes <= minute < slot.start
+}
+
+pub spec fn headcount(slots: [Slot], arrival_minutes: Int, minute: Int) -> Int {
+  slots.sum(slot => if is_waiting(slot, arrival_minutes, minute) { slot.people } else { 0 })
+}
+
+// The most people who are in the lobby in any minute of `from..until`.
+pub fn peak(slots: [Slot], arrival_minutes: Length, from: Int, until: Int) -> Int {
+  require from < until
+
+  claim every minute in from..until { headcount(slots, arrival_minutes, minute) <= result }
+  claim any minute in from..until { headcount(slots, arrival_minutes, minute) == result }
+
+  var counts = List.filled(until - from, 0)
+  for done, slot in slots {
+    invariant counts.size == until - from
+    invariant every at in 0..counts.size {
+      counts[at] == headcount(slots[..done], arrival_minutes, from + at)
+    }
+
+    for minute in max(from, slot.start - arrival_minutes)..min(until, slot.start) {
+      counts[minute - from] += slot.people
+    }
+  }
+
+  counts.max() else panic("there's at least a minute")
+}
+
+// The most people who are in the lobby while this showing's audience is, counting that audience.
+pub fn crowd_at(slots: [Slot], arrival_minutes: Length, index: Size) -> Int {
+  require index < slots.size
+
+  peak(slots, arrival_minutes, slots[index].start - arrival_minutes, slots[index].start)
+}
