@@ -1,0 +1,57 @@
+// A week, and all that the grid works out from it.
+import ./clashes { Clash, stay_apart }
+import ./crews { Cleaning }
+import ./lobby
+import ./timeline { Slot }
+import ./week { Week }
+
+// Each list has an item for each showing.
+pub type Plan {
+  pub readonly week: Week,
+  pub readonly slots: List<Slot>,
+  pub readonly rota: List<Cleaning>,
+}
+  claim @slots.size == @week.showings.size and @rota.size == @slots.size
+  claim @slots == timeline.slots_of(@week) and @rota == crews.assign(@slots, @week.house.crews)
+
+pub fn Plan.new(take week: Week) -> Plan {
+  claim result.week == old week
+
+  slots = timeline.slots_of(week)
+  rota = crews.assign(slots, week.house.crews)
+  Plan { week, slots, rota }
+}
+
+// What's wrong with a showing. `crowd` is the most people in the lobby, if that's too many.
+pub data Flags { clash: Clash?, crowd: Int? }
+
+pub fn Flags.is_clear(self) -> Bool { @clash is none and @crowd is none }
+
+pub fn Plan.flags(self, index: Size) -> Flags {
+  require index < @slots.size
+
+  spec house = @week.house
+  claim (result.clash is none)
+    == every other in 0..@slots.size { stay_apart(@slots, @rota, index, other) }
+
+  claim (result.crowd is none)
+    == every minute in @slots[index].start - house.arrival_minutes..@slots[index].start {
+      lobby.headcount(@slots, house.arrival_minutes, minute) <= house.lobby_capacity
+    }
+
+  crowd = lobby.crowd_at(@slots, @week.house.arrival_minutes, index)
+  Flags {
+    clash: clashes.clash_of(@slots, @rota, index),
+    crowd: if crowd > @week.house.lobby_capacity { crowd } else { none },
+  }
+}
+
+// The positions of the showings that have a flag, in the order that they start.
+pub fn Plan.flagged(self) -> List<Size> {
+  var found = List<Size>()
+  for index in 0..@slots.size {
+    if not @flags(index).is_clear() { found.push(index) }
+  }
+
+  found.sorted_by(index => (@slots[index].start, @slots[index].screen))
+}
