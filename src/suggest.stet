@@ -1,0 +1,183 @@
+// Finds the nearest workable start for a showing, leaving every other showing where it is.
+import ./calendar { Time }
+import ./clashes { is_clash, stay_apart }
+import ./crews { Cleaning }
+import ./lobby
+import ./plan { Plan }
+import ./timeline { Slot }
+import ./week { House, Showing }
+
+// Listings go by five minutes.
+pub const step_minutes = 5
+
+fn may_be_offered(house: House, start: Int) -> Bool {
+  claim result == (house.first_start <= start <= house.last_start and start % 5 == 0)
+
+  house.first_start <= start <= house.last_start and start % step_minutes == 0
+}
+
+// Of two starts that are equally near, this gives the later, so that nobody who has seen the old
+// time misses the film.
+pub fn nearest_start(plan: Plan, index: Size) -> Time? {
+  require index < plan.slots.size
+
+  spec house = plan.week.house
+  spec now = plan.week.showings[index].start
+  claim if result is some(start) { may_be_offered(house, start) and works(plan, index, start) }
+  claim every other: Time {
+    if may_be_offered(house, other) and works(plan, index, other) {
+      result is some(start) and (start - now).abs() <= (other - now).abs()
+    }
+  }
+
+  current = plan.week.showings[index].start
+  for distance in 0..calendar.minutes_per_day {
+    invariant every other: Time {
+      if (other - now).abs() < distance {
+        not (may_be_offered(house, other) and works(plan, index, other))
+      }
+    }
+
+    (later, earlier) = (current + distance, current - distance)
+    if may_be_offered(plan.week.house, later) and works(plan, index, later) { return later }
+    if may_be_offered(plan.week.house, earlier) and works(plan, index, earlier) { return earlier }
+  }
+
+  none
+}
+
+// The week's slots, with one showing at another start on its business day.
+fn moved(plan: Plan, index: Size, start: Time) -> List<Slot> {
+  require index < plan.slots.size
+
+  shift = start - plan.week.showings[index].start
+  slot = plan.slots[index]
+  var slots = plan.slots
+  slots[index] = Slot { ..slot, start: slot.start + shift, end: slot.end + shift }
+  slots
+}
+
+// The showing that moved clashes with nothing, and no two others have begun to clash.
+spec fn adds_no_clash(plan: Plan, slots: [Slot], rota: [Cleaning], index: Int) -> Bool {
+  every a in 0..slots.size {
+    every b in 0..slots.size {
+      if a == index or stay_apart(plan.slots, plan.rota, a, b) { stay_apart(slots, rota, a, b) }
+    }
+  }
+}
+
+// An audience that's too large for the lobby by itself has to have it to itself.
+spec fn has_room_in_lobby(house: House, slots: [Slot], index: Int) -> Bool {
+  every minute in slots[index].start - house.arrival_minutes..slots[index].start {
+    lobby.headcount(slots, house.arrival_minutes, minute)
+      <= max(house.lobby_capacity, slots[index].people)
+  }
+}
+
+fn works(plan: Plan, index: Size, start: Time) -> Bool {
+  require index < plan.slots.size
+
+  spec after = moved(plan, index, start)
+  claim if crews.assign(after, plan.week.house.crews) returns new_rota {
+    result
+      == (has_room_in_lobby(plan.week.house, after, index)
+        and adds_no_clash(plan, after, new_rota, index))
+  }
+
+  house = plan.week.house
+  slots = moved(plan, index, start)
+
+  // These two are much quicker than assigning the crews again, and rule out most starts.
+  if in_the_way(slots, index) is some(other) {
+    prove if crews.assign(slots, house.crews) returns any_rota {
+      not stay_apart(slots, any_rota, index, other)
+    }
+
+    return false
+  }
+
+  crowd = lobby.crowd_at(slots, house.arrival_minutes, index)
+  if crowd > max(house.lobby_capacity, slots[index].people) { return false }
+
+  rota = crews.assign(slots, house.crews)
+  clashes.clash_of(slots, rota, index) is none and not delays_into_clash(plan, slots, rota)
+}
+
+// Whether a screen is now cleaned too late for a showing that it used to be ready for.
+fn delays_into_clash(plan: Plan, slots: [Slot], rota: [Cleaning]) -> Bool {
+  require slots.size == plan.slots.size and rota.size == slots.size
+
+  claim result == any a in 0..slots.size {
+    rota[a].until > plan.rota[a].until and any b in 0..slots.size {
+      stay_apart(plan.slots, plan.rota, a, b) and not stay_apart(slots, rota, a, b)
+    }
+  }
+
+  for delayed in 0..slots.size {
+    if rota[delayed].until <= plan.rota[delayed].until { continue }
+    for other in 0..slots.size {
+      if is_clash(slots, rota, delayed, other)
+          and not is_clash(plan.slots, plan.rota, delayed, other) {
+        return true
+      }
+    }
+  }
+
+  false
+}
+
+// A showing that this one would clash with even if a crew were always free.
+fn in_the_way(slots: [Slot], index: Size) -> Size? {
+  require index < slots.size
+
+  slot = slots[index]
+  for at, other in slots {
+    if at != index
+        and other.screen == slot.screen
+        and slot.start < other.end + other.cleaning_minutes
+        and other.start < slot.end + slot.cleaning_minutes {
+      return at
+    }
+  }
+
+  none
+}
+
+// What a manager sees after taking a suggestion, in the plan that's worked out afresh.
+pub proof fn taking_it_is_safe(before: Plan, after: Plan, index: Size, start: Time) {
+  require index < before.slots.size and nearest_start(before, index) == some(start)
+  require after.week.house == before.week.house
+  require after.week.films == before.week.films and after.week.screens == before.week.screens
+  require after.slots.size == before.slots.size
+  require every i in 0..before.slots.size {
+    after.week.showings[i]
+      == if i == index {
+        Showing { ..before.week.showings[i], start }
+      } else {
+        before.week.showings[i]
+      }
+  }
+
+  spec slots = after.slots
+  spec house = after.week.house
+
+  // Between this showing and any other on its screen, the first ends and then a crew cleans.
+  claim every other in 0..slots.size {
+    if other != index and slots[other].screen == slots[index].screen {
+      cleaned_between(after, other, index) or cleaned_between(after, index, other)
+    }
+  }
+
+  // That crew isn't wanted anywhere else at the time.
+  claim crews.is_sound(after.rota, slots, house.crews)
+
+  claim adds_no_clash(before, slots, after.rota, index)
+  claim has_room_in_lobby(house, slots, index)
+
+  prove slots == moved(before, index, start)
+}
+
+spec fn cleaned_between(plan: Plan, first: Int, second: Int) -> Bool {
+  plan.slots[first].end <= plan.rota[first].from
+    and plan.rota[first].from + plan.slots[first].cleaning_minutes <= plan.slots[second].start
+}
