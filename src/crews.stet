@@ -74,6 +74,20 @@ fn most_urgent(dirty: [Int], slots: [Slot], needed_at: [Int], free_at: Int) -> S
     if needed_at[index] < needed_at[dirty[best]] { best = at }
   }
 
+  // It holds off for a film that's about to end, if that's what gets both screens ready in time.
+  (ready, ready_due) = (slots[dirty[best]], needed_at[dirty[best]])
+  busy_until = now + ready.cleaning_minutes
+  for at, index in reverse dirty {
+    (coming, due) = (slots[index], needed_at[index])
+    if coming.end >= busy_until { break }
+    if coming.end <= now { continue }
+    clean_at = coming.end + coming.cleaning_minutes
+    would_be_late = busy_until + coming.cleaning_minutes > due
+    if would_be_late and clean_at <= due and clean_at + ready.cleaning_minutes <= ready_due {
+      return at
+    }
+  }
+
   best
 }
 

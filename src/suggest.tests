@@ -17,9 +17,12 @@ test "of two starts that are as near, it suggests the later" {
   expect suggested(week, 1) == "18:20"
 }
 
-test "it waits for a crew that's busy on another screen" {
+test "it waits for the crew if another screen needs it first" {
   var week = cinema_with([showing(0, "11:55"), showing(1, "12:00"), showing(1, "14:10")])
   week.house.crews = 1
+  expect suggested(week, 2) == "14:20"
+
+  week.add_showing(showing(0, "14:15"))
   expect suggested(week, 2) == "14:35"
 }
 
@@ -34,9 +37,9 @@ test "it doesn't take the crew that another screen needs" {
 
   expect suggested(week, 3) == "11:55"
 
-  // The first screen needs the only crew from 14:00 to 14:20, and has it again until 16:40.
+  // The first screen needs the only crew from 14:00 to 14:20.
   week.house.crews = 1
-  expect suggested(week, 3) == "17:00"
+  expect suggested(week, 3) == "16:45"
 }
 
 test "it goes past midnight, but not past the last start" {
