@@ -1,9 +1,118 @@
 // The state of the interface, and what the manager can do to it. Nothing here uses a port.
 import ./calendar { Day, Thursday, days_per_week }
+import ./entry { Subject }
+import ./form { Form, Invalid, Label }
+import ./plan { Plan }
+import ./week { Refusal, Week }
 
-pub type App { pub readonly first_date: Thursday, pub readonly day: Day = 0 }
+pub table Tab | title: Str {
+  grid        | "Grid"
+  screens     | "Screens"
+}
 
-pub fn App.new(first_date: Thursday) -> App { App { first_date } }
+// Where the manager is looking. A position is 0 if its list is empty.
+pub data Place { tab: Tab = :grid, day: Day = 0, screen: Size = 0 }
+
+pub data Dialog { subject: Subject, form: Form, error: Text = "" }
+
+// The state is copied at every key, so whatever is large is Frozen.
+pub type App {
+  pub readonly first_date: Thursday,
+  pub readonly plan: Frozen<Plan>,
+  pub readonly place: Place = Place {},
+  pub dialog: Dialog? = none,
+  // What came of the last key.
+  pub notice: Text = "",
+  // How things were before each change, for undo.
+  past: List<(Frozen<Week>, Place)> = [],
+}
+
+pub fn App.new(first_date: Thursday, take week: Week) -> App {
+  App { first_date, plan: Frozen.of(Plan.new(week)) }
+}
+
+// Goes to the place that's nearest to this one.
+pub fn App.go_to(edit self, place: Place) {
+  @place = Place { ..place, screen: nearest(place.screen, @plan.week.screens.size) }
+}
+
+fn nearest(position: Int, count: Size) -> Size { max(min(position, count - 1), 0) }
 
 // Goes forward or back by a day, and round from one end of the week to the other.
-pub fn App.turn_day(edit self, step: Int) { @day = (@day + step).floor_mod(days_per_week) }
+pub fn App.turn_day(edit self, step: Int) {
+  @go_to(Place { ..@place, day: (@place.day + step).floor_mod(days_per_week) })
+}
+
+fn App.change_to(edit self, take week: Week) {
+  if week == @plan.week { return }
+  @past.push((Frozen.of(@plan.week), @place))
+  @restore(week, @place)
+}
+
+fn App.restore(edit self, take week: Week, place: Place) {
+  @plan = Frozen.of(Plan.new(week))
+  @go_to(place)
+}
+
+pub fn App.undo(edit self) {
+  (week, place) = @past.pop() else return @say("There's nothing to undo.")
+  @restore(week, place)
+  @say("Undone.")
+}
+
+fn App.say(edit self, notice: Str) { @notice = notice }
+
+fn App.open(edit self, subject: Subject) {
+  @dialog = Dialog { subject, form: entry.form_for(@plan.week, subject) }
+}
+
+pub fn App.add(edit self) {
+  match @place.tab {
+    :screens => @open(:screen(none))
+    :grid => {}
+  }
+}
+
+// The thing that the cursor is on.
+fn App.selection(self) -> Subject? {
+  match @place.tab {
+    :screens if not @plan.week.screens.is_empty() => :screen(@place.screen)
+    :screens | :grid => none
+  }
+}
+
+pub fn App.edit_selection(edit self) { @open(@selection() else return @add()) }
+
+pub fn App.delete_selection(edit self) {
+  var week = copy @plan.week
+  {
+    match @selection() {
+      some(:screen(some(index))) => week.remove_screen(index)
+      else => return
+    }
+  } catch refusal {
+    return @say(refusal.message)
+  }
+
+  @change_to(week)
+  @say("Deleted. Press u to undo.")
+}
+
+// Closes the dialog and makes its change, or else says why not, and returns any field that's wrong.
+pub fn App.submit(edit self) -> Label? {
+  edit dialog = @dialog else return none
+  var week = copy @plan.week
+  entry.apply(edit week, dialog.subject, dialog.form) catch invalid {
+    dialog.error = invalid.message
+    return invalid.label
+  }
+
+  subject = copy dialog.subject
+  @dialog = none
+  @change_to(week)
+  match subject {
+    :screen(index) => @go_to(Place { ..@place, screen: index else @plan.week.screens.size - 1 })
+  }
+
+  none
+}

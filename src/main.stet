@@ -12,6 +12,7 @@ import extra/term_ui as ui
 import ./app { App }
 import ./calendar { Thursday }
 import ./view
+import ./week { Week }
 
 // Plans a cinema's week of showings.
 data Options {
@@ -52,7 +53,7 @@ fn a_week_from_today() -> Date {
 }
 
 fn run(options: Options) -> ui.Ending {
-  var app = App.new(chosen_week(options))
+  var app = App.new(chosen_week(options), Week.new())
   run_on_screen(edit app) catch e { fail Failure { message: "can't use the terminal: {e}" } }
 }
 

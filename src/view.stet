@@ -1,25 +1,75 @@
-// What the screen shows, and what each key does.
+// What the screen shows around each tab, and the keys that work on all of them.
 import extra/term_ui as ui
 import extra/tui { Style }
-import ./app { App }
+import ./app { App, Place, Tab }
 import ./calendar
+import ./form_view
+import ./list_views
+import ./styles
 
 pub fn show(edit app: App) {
-  ui.label("Week of {calendar.long_date(app.first_date)} {app.first_date.year}")
-  day_bar(edit app)
-  ui.spacer()
-  if ui.is_pressed(:char('q'), help: "quit") { ui.quit() }
-  ui.key_help()
+  // A notice lasts until the next key.
+  ui.intercept_keys(_ => {
+    app.notice.clear()
+    false
+  })
+
+  title_bar(edit app)
+  match app.place.tab {
+    :grid => {
+      day_bar(edit app)
+      ui.spacer()
+    }
+    :screens => list_views.screens(edit app)
+  }
+
+  status_line(app)
+  if ui.is_pressed(:char('a')) { app.add() }
+  if ui.is_pressed(:char('e')) or ui.is_pressed(:enter) { app.edit_selection() }
+  if ui.is_pressed(:char('d')) or ui.is_pressed(:delete) { app.delete_selection() }
+  if ui.is_pressed(:char('u')) { app.undo() }
+  if ui.is_pressed(:char('q')) { ui.quit() }
+  form_view.show(edit app)
+}
+
+fn title_bar(edit app: App) {
+  ui.row(() => {
+    for tab in Tab.all {
+      digit = Char('1' + u8(Int(tab)))
+      style = if tab == app.place.tab { Style { color: :cyan, reverse: true } } else { Style {} }
+      ui.label(" {digit} {tab.title} ", style: style)
+      if ui.is_pressed(:char(digit)) { app.go_to(Place { ..app.place, tab }) }
+    }
+
+    ui.spacer()
+    ui.label(
+      "Week of {calendar.long_date(app.first_date)} {app.first_date.year} ",
+      style: styles.heading,
+    )
+  })
 }
 
 fn day_bar(edit app: App) {
-  ui.row(
-    () => for day in 0..calendar.days_per_week {
+  ui.row(() => {
+    for day in 0..calendar.days_per_week {
       name = calendar.short_date(calendar.business_date(app.first_date, day))
-      ui.label(" {name} ", style: Style { reverse: day == app.day })
+      ui.label(" {name} ", style: Style { reverse: day == app.place.day })
     }
-  )
+  })
 
   if ui.is_pressed(:char('[')) { app.turn_day(-1) }
-  if ui.is_pressed(:char(']'), help: "next day") { app.turn_day(1) }
+  if ui.is_pressed(:char(']')) { app.turn_day(1) }
+}
+
+table key_hints(tab: Tab) -> Str {
+  :grid    => "[ ] day  q quit"
+  :screens => "a add  e edit  d delete  u undo  q quit"
+}
+
+fn status_line(app: App) {
+  if app.notice.is_empty() {
+    ui.label(key_hints(app.place.tab), style: styles.muted)
+  } else {
+    ui.text(app.notice, style: styles.caution)
+  }
 }

@@ -1,14 +1,59 @@
-// A Session runs the view with no terminal.
-import time { Date }
+// These tests type at the view, with no terminal.
+import ./helpers { cinema, cinema_with, first_date, showing }
+import ./week { Screen, Week }
 
-fn frame_after(keys: Str) -> tui.Frame {
-  var app = App.new(Date { year: 2027, month: 1, day: 14 }), session = ui.Session.new((80, 24))
-  session.send_keys(keys)
-  session.render((edit provider) => with ui.View = edit provider { show(edit app) })
+const up = "\x1b[A"
+const down = "\x1b[B"
+const escape = "\x1b"
+const clear_field = "\x15"
+
+type Desk { app: App, session: ui.Session }
+
+fn Desk.new(week: Week) -> Desk {
+  Desk { app: App.new(first_date, week), session: ui.Session.new((80, 24)) }
+}
+
+fn Desk.frame(edit self) -> tui.Frame {
+  @session.render((edit provider) => with ui.View = edit provider { show(edit @app) })
+}
+
+// Returns the text on the screen after these keys, with each run of spaces as one.
+fn Desk.press(edit self, keys: Str) -> Text {
+  @session.send_keys(keys)
+  @frame().text().lines().map(line => line.words().list().join(" ")).join("\n")
 }
 
 test "the brackets go round the week's days" {
-  expect frame_after("").text().contains("Week of Thu 14 Jan 2027")
-  expect ui.highlighted_text(frame_after("]]")).contains("Sat 16")
-  expect ui.highlighted_text(frame_after("[")).contains("Wed 20")
+  var desk = Desk.new(cinema())
+  expect desk.press("]]").contains("Week of Thu 14 Jan 2027")
+  expect ui.highlighted_text(desk.frame()).contains("Sat 16")
+  _ = desk.press("[[[")
+  expect ui.highlighted_text(desk.frame()).contains("Wed 20")
+}
+
+test "screens are added, edited and deleted, and each change can be undone" {
+  var desk = Desk.new(Week.new())
+  expect desk.press("2d").contains("No screens yet")
+  expect desk.press("a\r").contains("Sala 1 150 15 min 0")
+  expect desk.press("a{clear_field}Macro XE\t320{down}25\r").contains("Macro XE 320 25 min 0")
+  expect desk.press("{up}e\t90\r").contains("Sala 1 90 15 min 0")
+  expect not desk.press("d").contains("Sala 1")
+  expect desk.press("u").contains("Sala 1 90")
+  expect desk.press("uuuu").contains("nothing to undo") and desk.app.plan.week == Week.new()
+}
+
+test "a form with a mistake stays open at that field, and Escape drops it" {
+  var desk = Desk.new(cinema())
+  expect desk.press("2a\t{each("0", "100000", "1.5", "many")}\t\r")
+    .contains("Seats must be a whole number")
+  expect desk.session.focused_name() == "seats"
+  expect desk.press("{up}{clear_field} \r").contains("Name can't be blank")
+  expect desk.press("SALA 2\r").contains("already one called SALA 2")
+  expect not desk.press(escape).contains("Add a screen") and desk.app.plan.week == cinema()
+}
+
+test "a screen with showings isn't deleted" {
+  var desk = Desk.new(cinema_with([showing(0, "12:00")]))
+  expect desk.press("2d").contains("It still has showings") and desk.app.plan.week.screens.size == 3
+  expect not desk.press(down).contains("It still has showings")
 }
