@@ -7,11 +7,12 @@ import ./week { Refusal, Week }
 
 pub table Tab | title: Str {
   grid        | "Grid"
+  films       | "Films"
   screens     | "Screens"
 }
 
 // Where the manager is looking. A position is 0 if its list is empty.
-pub data Place { tab: Tab = :grid, day: Day = 0, screen: Size = 0 }
+pub data Place { tab: Tab = :grid, day: Day = 0, screen: Size = 0, film: Size = 0 }
 
 pub data Dialog { subject: Subject, form: Form, error: Text = "" }
 
@@ -33,7 +34,11 @@ pub fn App.new(first_date: Thursday, take week: Week) -> App {
 
 // Goes to the place that's nearest to this one.
 pub fn App.go_to(edit self, place: Place) {
-  @place = Place { ..place, screen: nearest(place.screen, @plan.week.screens.size) }
+  @place = Place {
+    ..place,
+    screen: nearest(place.screen, @plan.week.screens.size),
+    film: nearest(place.film, @plan.week.films.size),
+  }
 }
 
 fn nearest(position: Int, count: Size) -> Size { max(min(position, count - 1), 0) }
@@ -68,6 +73,7 @@ fn App.open(edit self, subject: Subject) {
 
 pub fn App.add(edit self) {
   match @place.tab {
+    :films => @open(:film(none))
     :screens => @open(:screen(none))
     :grid => {}
   }
@@ -77,7 +83,8 @@ pub fn App.add(edit self) {
 fn App.selection(self) -> Subject? {
   match @place.tab {
     :screens if not @plan.week.screens.is_empty() => :screen(@place.screen)
-    :screens | :grid => none
+    :films if not @plan.week.films.is_empty() => :film(@place.film)
+    :grid | :films | :screens => none
   }
 }
 
@@ -88,6 +95,7 @@ pub fn App.delete_selection(edit self) {
   {
     match @selection() {
       some(:screen(some(index))) => week.remove_screen(index)
+      some(:film(some(index))) => week.remove_film(index)
       else => return
     }
   } catch refusal {
@@ -112,6 +120,7 @@ pub fn App.submit(edit self) -> Label? {
   @change_to(week)
   match subject {
     :screen(index) => @go_to(Place { ..@place, screen: index else @plan.week.screens.size - 1 })
+    :film(index) => @go_to(Place { ..@place, film: index else @plan.week.films.size - 1 })
   }
 
   none

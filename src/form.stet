@@ -6,6 +6,11 @@ pub table Label | text: Str {
   name          | "Name"
   seats         | "Seats"
   cleaning      | "Minutes to clean"
+  title         | "Title"
+  length        | "Running minutes"
+  dubbed        | "Promised dubbed"
+  subtitled     | "Promised subtitled"
+  spanish       | "Promised in Spanish"
 }
 
 pub type Input =

@@ -1,7 +1,51 @@
 // The tabs that are plain tables.
 import extra/term_ui as ui
 import ./app { App, Place }
+import ./promises
 import ./styles
+import ./week { Version, Week }
+
+const film_columns = [
+  ui.TableColumn { title: "Film (showings/promised)" },
+  ui.TableColumn { title: "Length", width: :fixed(8), align: :right },
+  ui.TableColumn { title: "Dubbed", width: :fixed(8), align: :right },
+  ui.TableColumn { title: "Subtitled", width: :fixed(9), align: :right },
+  ui.TableColumn { title: "Spanish", width: :fixed(8), align: :right },
+  ui.TableColumn { title: "Promise", width: :fixed(10), align: :right },
+]
+
+pub fn films(edit app: App) {
+  week = app.plan.week
+  if week.films.is_empty() { return empty("No films yet. Press a to add one.") }
+  selected = ui.table_list(
+    "films",
+    film_columns,
+    week.films.size,
+    app.place.film,
+    (row, column) => {
+      match column {
+        0 => ui.label(week.films[row].title)
+        1 => ui.label("{week.films[row].minutes} min", align: :right)
+        2 => progress_cell(week, row, :dubbed)
+        3 => progress_cell(week, row, :subtitled)
+        4 => progress_cell(week, row, :spanish)
+        else => match promises.owed(week, row) {
+          0 => ui.label("met", style: styles.good, align: :right)
+          owed => ui.label("{owed} short", style: styles.caution, align: :right)
+        }
+      }
+    },
+  )
+
+  if selected != app.place.film { app.go_to(Place { ..app.place, film: selected }) }
+}
+
+fn progress_cell(week: Week, film: Size, version: Version) {
+  progress = promises.progress(week, film, version)
+  if progress.shown == 0 and progress.promised == 0 { return ui.label("-", align: :right) }
+  style = if progress.missing() > 0 { styles.caution } else { styles.good }
+  ui.label("{progress.shown}/{progress.promised}", style: style, align: :right)
+}
 
 const screen_columns = [
   ui.TableColumn { title: "Screen", width: :fixed(24) },

@@ -20,6 +20,7 @@ pub fn show(edit app: App) {
       day_bar(edit app)
       ui.spacer()
     }
+    :films => list_views.films(edit app)
     :screens => list_views.screens(edit app)
   }
 
@@ -62,8 +63,8 @@ fn day_bar(edit app: App) {
 }
 
 table key_hints(tab: Tab) -> Str {
-  :grid    => "[ ] day  q quit"
-  :screens => "a add  e edit  d delete  u undo  q quit"
+  :grid              => "[ ] day  q quit"
+  :films or :screens => "a add  e edit  d delete  u undo  q quit"
 }
 
 fn status_line(app: App) {

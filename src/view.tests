@@ -33,7 +33,7 @@ test "the brackets go round the week's days" {
 
 test "screens are added, edited and deleted, and each change can be undone" {
   var desk = Desk.new(Week.new())
-  expect desk.press("2d").contains("No screens yet")
+  expect desk.press("3d").contains("No screens yet")
   expect desk.press("a\r").contains("Sala 1 150 15 min 0")
   expect desk.press("a{clear_field}Macro XE\t320{down}25\r").contains("Macro XE 320 25 min 0")
   expect desk.press("{up}e\t90\r").contains("Sala 1 90 15 min 0")
@@ -44,7 +44,7 @@ test "screens are added, edited and deleted, and each change can be undone" {
 
 test "a form with a mistake stays open at that field, and Escape drops it" {
   var desk = Desk.new(cinema())
-  expect desk.press("2a\t{each("0", "100000", "1.5", "many")}\t\r")
+  expect desk.press("3a\t{each("0", "100000", "1.5", "many")}\t\r")
     .contains("Seats must be a whole number")
   expect desk.session.focused_name() == "seats"
   expect desk.press("{up}{clear_field} \r").contains("Name can't be blank")
@@ -54,6 +54,19 @@ test "a form with a mistake stays open at that field, and Escape drops it" {
 
 test "a screen with showings isn't deleted" {
   var desk = Desk.new(cinema_with([showing(0, "12:00")]))
-  expect desk.press("2d").contains("It still has showings") and desk.app.plan.week.screens.size == 3
+  expect desk.press("3d").contains("It still has showings") and desk.app.plan.week.screens.size == 3
   expect not desk.press(down).contains("It still has showings")
+}
+
+test "a film is entered with its length and its promises" {
+  var desk = Desk.new(Week.new())
+  expect desk.press("2aEl Último Vagón\r").contains("Running minutes must be")
+  expect desk.press("95\t14\t7\r").contains("El Último Vagón 95 min 0/14 0/7 - 21 short")
+  expect desk.press("e\t\t0\t0\r").contains("El Último Vagón 95 min - - - met")
+  expect desk.press("d").contains("No films yet")
+}
+
+test "extra dubbed showings don't meet a promise of subtitled ones" {
+  var desk = Desk.new(cinema_with([showing(0, "12:00"), showing(1, "12:00"), showing(2, "12:00")]))
+  expect desk.press("2").contains("Río Bravo 105 min 3/2 0/1 - 1 short")
 }
