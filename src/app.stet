@@ -11,8 +11,15 @@ pub table Tab | title: Str {
   screens     | "Screens"
 }
 
-// Where the manager is looking. A position is 0 if its list is empty.
-pub data Place { tab: Tab = :grid, day: Day = 0, screen: Size = 0, film: Size = 0 }
+// Where the manager is looking. A position is 0 if its list is empty. `column` counts along
+// the screen's showings on that day.
+pub data Place {
+  tab: Tab = :grid,
+  day: Day = 0,
+  screen: Size = 0,
+  column: Size = 0,
+  film: Size = 0,
+}
 
 pub data Dialog { subject: Subject, form: Form, error: Text = "" }
 
@@ -34,14 +41,28 @@ pub fn App.new(first_date: Thursday, take week: Week) -> App {
 
 // Goes to the place that's nearest to this one.
 pub fn App.go_to(edit self, place: Place) {
+  screen = nearest(place.screen, @plan.week.screens.size)
   @place = Place {
     ..place,
-    screen: nearest(place.screen, @plan.week.screens.size),
+    screen,
+    column: nearest(place.column, @plan.week.lineup(place.day, screen).size),
     film: nearest(place.film, @plan.week.films.size),
   }
 }
 
 fn nearest(position: Int, count: Size) -> Size { max(min(position, count - 1), 0) }
+
+pub fn App.move_cursor(edit self, across: Int, down: Int) {
+  @go_to(Place {
+    ..@place,
+    column: max(@place.column + across, 0),
+    screen: max(@place.screen + down, 0),
+  })
+}
+
+pub fn App.selected_showing(self) -> Size? {
+  @plan.week.lineup(@place.day, @place.screen).get(@place.column)
+}
 
 // Goes forward or back by a day, and round from one end of the week to the other.
 pub fn App.turn_day(edit self, step: Int) {

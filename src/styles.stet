@@ -4,5 +4,6 @@ import extra/tui { Style }
 pub const heading = Style { bold: true }
 pub const muted = Style { dim: true }
 pub const trouble = Style { color: :red, bold: true }
+pub const alarm = Style { color: :white, background: :red, bold: true }
 pub const caution = Style { color: :yellow }
 pub const good = Style { color: :green }

@@ -4,6 +4,7 @@ import extra/tui { Style }
 import ./app { App, Place, Tab }
 import ./calendar
 import ./form_view
+import ./grid_view
 import ./list_views
 import ./styles
 
@@ -18,7 +19,7 @@ pub fn show(edit app: App) {
   match app.place.tab {
     :grid => {
       day_bar(edit app)
-      ui.spacer()
+      grid_view.show(edit app)
     }
     :films => list_views.films(edit app)
     :screens => list_views.screens(edit app)

@@ -4,6 +4,8 @@ import ./week { Screen, Week }
 
 const up = "\x1b[A"
 const down = "\x1b[B"
+const right = "\x1b[C"
+const left = "\x1b[D"
 const escape = "\x1b"
 const clear_field = "\x15"
 
@@ -69,4 +71,56 @@ test "a film is entered with its length and its promises" {
 test "extra dubbed showings don't meet a promise of subtitled ones" {
   var desk = Desk.new(cinema_with([showing(0, "12:00"), showing(1, "12:00"), showing(2, "12:00")]))
   expect desk.press("2").contains("Río Bravo 105 min 3/2 0/1 - 1 short")
+}
+
+test "the grid shows each showing's times, crew and version" {
+  var desk =
+    Desk.new(cinema_with([showing(0, "00:30", film: 1, version: :spanish), showing(0, "18:00")]))
+  screen = desk.press("")
+  expect screen.contains(
+    "Sala 1 18:00-20:00 #1 00:30-02:15 #2\nDOB Río Bravo ESP La Niña\nSala 2 no showings"
+  )
+  expect screen.contains(
+    "Film 18:15-20:00 after trailers. Crew 1 cleans 20:00-20:20. 100 expected."
+  )
+  expect desk.press(right + right).contains("Sala 1, Thu 14 00:30 (early Fri 15): La Niña, ESP")
+  expect not desk.press("]").contains("00:30")
+}
+
+test "each kind of trouble is marked and explained" {
+  var week = cinema_with([
+    showing(0, "12:00"),
+    showing(0, "14:20"),
+    showing(1, "12:00"),
+    showing(1, "14:30"),
+    showing(2, "18:00"),
+    showing(2, "19:00"),
+    showing(2, "21:10"),
+  ])
+
+  week.house.crews = 1
+  week.house.lobby_capacity = 150
+  var desk = Desk.new(week)
+  screen = desk.press(down)
+  expect screen.contains("Sala 2 C12:00-14:00 #1 C14:30-16:30 #1\nLDOB Río Bravo LDOB Río Bravo")
+  expect screen.contains("No free crew: none can clean until 14:20, too late for the 14:30.")
+  expect screen.contains("Lobby: 200 people arrive together, and it holds 150.")
+  expect desk.press(down)
+    .contains("Overlap: the 18:00 plays until 20:00, and the next starts at 19:00.")
+  expect desk.press(right + right)
+    .contains("No time to clean: it takes 21:00-21:20, and the next starts at 21:10.")
+}
+
+test "the grid scrolls to the cursor, and points to trouble that's out of sight" {
+  var week = cinema_with(
+    ["08:00", "11:00", "14:00", "17:00", "20:00", "21:00"].map(start => showing(0, start))
+  )
+  for number in 4..=20 {
+    week.add_screen(Screen { name: "Sala {number}", seats: 9, cleaning_minutes: 9 })
+  }
+
+  var desk = Desk.new(week)
+  expect desk.press("").contains("›\nDOB Río Bravo DOB Río Bravo DOB Río Bravo DOB Río Bravo !")
+  expect desk.press(right.repeat(5)).contains("X21:00-23:00")
+  expect desk.press(down.repeat(25)).contains("Sala 20 no showings")
 }

@@ -1,0 +1,47 @@
+// Says in words what the plan holds for a showing.
+import ./calendar { Thursday, clock_text }
+import ./clashes { Clash }
+import ./plan { Plan }
+
+pub fn span(from: Int, until: Int) -> Text { "{clock_text(from)}-{clock_text(until)}" }
+
+// Such as "Sala 1, Thu 14 00:30 (early Fri 15): Río Bravo, DOB".
+pub fn headline(plan: Plan, first_date: Thursday, index: Size) -> Text {
+  showing = plan.week.showings[index]
+  day = calendar.short_date(calendar.business_date(first_date, showing.day))
+  var when = "{day} {clock_text(showing.start)}"
+  if calendar.is_after_midnight(showing.start) {
+    date = calendar.calendar_date(first_date, plan.slots[index].start)
+    when.add(" (early {calendar.short_date(date)})")
+  }
+
+  film = plan.week.films[showing.film]
+  "{plan.week.screens[showing.screen].name}, {when}: {film.title}, {showing.version.code}"
+}
+
+pub fn timings(plan: Plan, index: Size) -> Text {
+  (slot, cleaning) = (plan.slots[index], plan.rota[index])
+  film = span(slot.start + plan.week.house.trailer_minutes, slot.end)
+  crew = "Crew {cleaning.crew + 1} cleans {span(cleaning.from, cleaning.until)}"
+  "Film {film} after trailers. {crew}. {slot.people} expected."
+}
+
+pub fn clash(plan: Plan, index: Size, found: Clash) -> Text {
+  (earlier, later) = if plan.slots[index].start < plan.slots[found.other].start {
+    (index, found.other)
+  } else {
+    (found.other, index)
+  }
+
+  (first, next) = (plan.slots[earlier], clock_text(plan.slots[later].start))
+  match found.cause {
+    :still_playing => "Overlap: the {clock_text(first.start)} plays until {clock_text(first.end)}, and the next starts at {next}."
+    :no_time_to_clean => "No time to clean: it takes {span(first.end, first.end + first.cleaning_minutes)}, and the next starts at {next}."
+    :no_free_crew => "No free crew: none can clean until {clock_text(plan.rota[earlier].from)}, too late for the {next}."
+  }
+}
+
+pub fn crowd(plan: Plan, index: Size, people: Int) -> Text {
+  who = if people > plan.slots[index].people { "arrive together" } else { "come for this alone" }
+  "Lobby: {people} people {who}, and it holds {plan.week.house.lobby_capacity}."
+}
