@@ -1,9 +1,12 @@
 // The state of the interface, and what the manager can do to it. Nothing here uses a port.
-import ./calendar { Day, Thursday, days_per_week }
+import ./calendar { Day, Thursday, Time, days_per_week }
 import ./entry { Subject }
-import ./form { Form, Invalid, Label }
+import ./form { Form, Label }
 import ./plan { Plan }
-import ./week { Refusal, Week }
+import ./suggest { step_minutes }
+import ./week { Showing, Week }
+
+const usual_percent_full = 50
 
 pub table Tab | title: Str {
   grid        | "Grid"
@@ -50,6 +53,13 @@ pub fn App.go_to(edit self, place: Place) {
   }
 }
 
+fn App.go_to_showing(edit self, index: Size) {
+  showing = @plan.week.showings[index]
+  column =
+    @plan.week.lineup(showing.day, showing.screen).find(index) else panic("it's in its own lineup")
+  @go_to(Place { ..@place, tab: :grid, day: showing.day, screen: showing.screen, column })
+}
+
 fn nearest(position: Int, count: Size) -> Size { max(min(position, count - 1), 0) }
 
 pub fn App.move_cursor(edit self, across: Int, down: Int) {
@@ -89,14 +99,35 @@ pub fn App.undo(edit self) {
 fn App.say(edit self, notice: Str) { @notice = notice }
 
 fn App.open(edit self, subject: Subject) {
-  @dialog = Dialog { subject, form: entry.form_for(@plan.week, subject) }
+  @dialog = Dialog { subject, form: entry.form_for(@plan.week, @first_date, subject) }
 }
 
 pub fn App.add(edit self) {
   match @place.tab {
     :films => @open(:film(none))
     :screens => @open(:screen(none))
-    :grid => {}
+    :grid if @plan.week.screens.is_empty() => @say("Add a screen first: press 3.")
+    :grid if @plan.week.films.is_empty() => @say("Add a film first: press 2.")
+    :grid => @open(:showing(none, @likely_showing()))
+  }
+}
+
+// A screen usually repeats its film, as soon as it's clean.
+fn App.likely_showing(self) -> Showing {
+  week = @plan.week
+  if week.lineup(@place.day, @place.screen).last() is some(index) {
+    last = week.showings[index]
+    clean_at = last.start + @plan.rota[index].until - @plan.slots[index].start
+    if Time.of(clean_at.round_up(step_minutes)) is some(start) { return Showing { ..last, start } }
+  }
+
+  Showing {
+    film: @place.film,
+    version: :dubbed,
+    screen: @place.screen,
+    day: @place.day,
+    start: week.house.first_start,
+    percent_full: usual_percent_full,
   }
 }
 
@@ -105,7 +136,8 @@ fn App.selection(self) -> Subject? {
   match @place.tab {
     :screens if not @plan.week.screens.is_empty() => :screen(@place.screen)
     :films if not @plan.week.films.is_empty() => :film(@place.film)
-    :grid | :films | :screens => none
+    :films | :screens => none
+    :grid => @selected_showing().map(index => :showing(index, @plan.week.showings[index]))
   }
 }
 
@@ -117,6 +149,7 @@ pub fn App.delete_selection(edit self) {
     match @selection() {
       some(:screen(some(index))) => week.remove_screen(index)
       some(:film(some(index))) => week.remove_film(index)
+      some(:showing(some(index), _)) => week.remove_showing(index)
       else => return
     }
   } catch refusal {
@@ -125,6 +158,22 @@ pub fn App.delete_selection(edit self) {
 
   @change_to(week)
   @say("Deleted. Press u to undo.")
+}
+
+// Moves the selected showing a step later, or with -1 earlier.
+pub fn App.nudge(edit self, steps: Int) {
+  index = @selected_showing() else return
+  start = Time.of(@plan.week.showings[index].start + steps * step_minutes)
+    else return @say("That would be on another business day. Press e to change the day.")
+
+  @reschedule(index, start) catch refusal { @say(refusal.message) }
+}
+
+fn App.reschedule(edit self, index: Size, start: Time) {
+  var week = copy @plan.week
+  week.change_showing(index, Showing { ..week.showings[index], start })
+  @change_to(week)
+  @go_to_showing(index)
 }
 
 // Closes the dialog and makes its change, or else says why not, and returns any field that's wrong.
@@ -142,6 +191,7 @@ pub fn App.submit(edit self) -> Label? {
   match subject {
     :screen(index) => @go_to(Place { ..@place, screen: index else @plan.week.screens.size - 1 })
     :film(index) => @go_to(Place { ..@place, film: index else @plan.week.films.size - 1 })
+    :showing(index, _) => @go_to_showing(index else @plan.week.showings.size - 1)
   }
 
   none

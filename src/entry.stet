@@ -1,15 +1,17 @@
 // The forms with which a manager enters a week, and what each one changes.
-import ./calendar { minutes_per_day }
-import ./form { Form, value, words }
-import ./week { Film, Promise, Screen, Week, max_count }
+import ./calendar { Day, Thursday, clock_text, minutes_per_day }
+import ./form { Form, Invalid, choice, value, words }
+import ./week { Film, Promise, Screen, Showing, Version, Week, max_count }
 
-// What a form is about. A position is none for something that's being added.
-pub type Subject = screen(Size?) | film(Size?)
+// What a form is about. A position is none for something that's being added. A showing's
+// form begins with the values that are given here.
+pub type Subject = screen(Size?) | film(Size?) | showing(Size?, Showing)
 
-pub fn form_for(week: Week, subject: Subject) -> Form {
+pub fn form_for(week: Week, first_date: Thursday, subject: Subject) -> Form {
   match subject {
     :screen(index) => screen_form(week, index)
     :film(index) => film_form(week, index)
+    :showing(index, showing) => showing_form(week, first_date, index, showing)
   }
 }
 
@@ -18,6 +20,7 @@ pub fn apply(edit week: Week, subject: Subject, form: Form) {
   match subject {
     :screen(index) => apply_screen(edit week, index, form)
     :film(index) => apply_film(edit week, index, form)
+    :showing(index, _) => apply_showing(edit week, index, form)
   }
 }
 
@@ -75,6 +78,44 @@ fn apply_film(edit week: Week, index: Size?, form: Form) {
   }
 
   if index is some(at) { week.change_film(at, film) } else { week.add_film(film) }
+}
+
+fn showing_form(week: Week, first_date: Thursday, index: Size?, showing: Showing) -> Form {
+  Form {
+    title: if index is none { "Add a showing" } else { "Edit the showing" },
+    fields: [
+      value(:start, clock_text(showing.start)),
+      choice(:film, week.films.map(film => film.title), showing.film),
+      choice(:version, Version.all.map(version => "{version.title}"), Int(showing.version)),
+      value(:percent_full, "{showing.percent_full}"),
+      choice(:screen, week.screens.map(screen => screen.name), showing.screen),
+      choice(:day, day_names(first_date), showing.day),
+    ],
+  }
+}
+
+fn day_names(first_date: Thursday) -> List<Text> {
+  List.filled_by(
+    calendar.days_per_week,
+    day => calendar.long_date(calendar.business_date(first_date, day)),
+  )
+}
+
+fn apply_showing(edit week: Week, index: Size?, form: Form) {
+  showing = Showing {
+    start: form.time(:start),
+    film: form.chosen(:film),
+    version: Version.all[form.chosen(:version)],
+    percent_full: form.number(:percent_full, 1, 100),
+    screen: form.chosen(:screen),
+    day: form.chosen(:day),
+  }
+
+  {
+    if index is some(at) { week.change_showing(at, showing) } else { week.add_showing(showing) }
+  } catch refusal {
+    fail Invalid { label: :start, message: refusal.message }
+  }
 }
 
 fn other_names(take names: List<Text>, index: Size?) -> List<Text> {

@@ -1,5 +1,6 @@
 // A form that's being filled in, and how its fields are read.
 import unicode
+import ./calendar { Time }
 import ./week { Name }
 
 pub table Label | text: Str {
@@ -11,6 +12,12 @@ pub table Label | text: Str {
   dubbed        | "Promised dubbed"
   subtitled     | "Promised subtitled"
   spanish       | "Promised in Spanish"
+  film          | "Film"
+  version       | "Version"
+  start         | "Start"
+  percent_full  | "Expected % full"
+  screen        | "Screen"
+  day           | "Business day"
 }
 
 pub type Input =
@@ -18,12 +25,32 @@ pub type Input =
   | words(Text)
   // A number or a time. It keeps its current value unless another is typed.
   | value(current: Text, typed: Text)
+  | choice(Choice)
+
+pub data Choice { options: List<Text>, chosen: Size } where chosen < options.size
+
+// Goes forward or back, and round from one end to the other.
+pub fn Choice.turn(edit self, step: Int) { @chosen = (@chosen + step).floor_mod(@options.size) }
+
+// Goes to the next option that begins with this letter, if there's one.
+pub fn Choice.seek(edit self, letter: Char) {
+  prefix = unicode.name_key("{letter}")
+  for step in 1..=@options.size {
+    if unicode.name_key(@options[(@chosen + step) % @options.size]).starts_with(prefix) {
+      return @turn(step)
+    }
+  }
+}
 
 pub data Field { label: Label, input: Input }
 
 pub fn words(label: Label, text: Str) -> Field { Field { label, input: :words(text) } }
 
 pub fn value(label: Label, current: Str) -> Field { Field { label, input: :value(current, "") } }
+
+pub fn choice(label: Label, take options: List<Text>, chosen: Size) -> Field {
+  Field { label, input: :choice(Choice { options, chosen }) }
+}
 
 pub data Form { title: Text, fields: List<Field> }
 
@@ -38,6 +65,7 @@ fn Form.text(self, label: Label) -> Str {
   unicode.trim(match @input(label) {
     :words(text) => text
     :value(current, typed) => if typed.is_blank() { current } else { typed }
+    :choice(_) => panic("a choice isn't read as text")
   })
 }
 
@@ -64,4 +92,14 @@ pub fn Form.number(self, label: Label, low: Int, high: Int) -> Int {
     label,
     message: "{label.text} must be a whole number from {low} to {high.with_commas()}.",
   }
+}
+
+pub fn Form.time(self, label: Label) -> Time {
+  calendar.parse_time(@text(label))
+    else fail Invalid { label, message: "{label.text} must be a time, such as 21:30 or 0030." }
+}
+
+pub fn Form.chosen(self, label: Label) -> Size {
+  :choice(found) = @input(label) else panic("that field is a choice")
+  found.chosen
 }

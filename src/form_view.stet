@@ -2,7 +2,7 @@
 import extra/term_ui as ui
 import extra/tui { Style }
 import ./app { App }
-import ./form { Field }
+import ./form { Choice, Field }
 import ./styles
 
 pub fn show(edit app: App) {
@@ -34,7 +34,29 @@ fn field_row(edit field: Field) -> Bool {
     is_submitted = match edit field.input {
       :words(text) => ui.text_input(name, edit text)
       :value(current, typed) => ui.text_input(name, edit typed, placeholder: current)
+      :choice(choice) => choice_input(name, edit choice)
     }
+  })
+
+  is_submitted
+}
+
+fn choice_input(name: Str, edit choice: Choice) -> Bool {
+  var is_submitted = false
+  ui.control(name, width: :fill, has_focus => {
+    ui.label(
+      "‹ {choice.options[choice.chosen]} ›",
+      style: Style { reverse: has_focus },
+      width: :fit,
+    )
+    if ui.is_pressed(:left) { choice.turn(-1) }
+    if ui.is_pressed(:right) { choice.turn(1) }
+    is_submitted = ui.is_pressed(:enter)
+    ui.on_event(event => {
+      :key(:char(letter), :plain) = event else return false
+      choice.seek(letter)
+      true
+    })
   })
 
   is_submitted

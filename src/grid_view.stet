@@ -26,6 +26,8 @@ pub fn show(edit app: App) {
   if ui.is_pressed(:down) { app.move_cursor(0, 1) }
   if ui.is_pressed(:left) { app.move_cursor(-1, 0) }
   if ui.is_pressed(:right) { app.move_cursor(1, 0) }
+  if ui.is_pressed(:char('+')) { app.nudge(1) }
+  if ui.is_pressed(:char('-')) { app.nudge(-1) }
 }
 
 // The items that are in view, which change a page at a time.

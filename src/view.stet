@@ -64,7 +64,7 @@ fn day_bar(edit app: App) {
 }
 
 table key_hints(tab: Tab) -> Str {
-  :grid              => "[ ] day  q quit"
+  :grid              => "[ ] day  a add  e edit  d delete  + - move  u undo  q quit"
   :films or :screens => "a add  e edit  d delete  u undo  q quit"
 }
 

@@ -124,3 +124,35 @@ test "the grid scrolls to the cursor, and points to trouble that's out of sight"
   expect desk.press(right.repeat(5)).contains("X21:00-23:00")
   expect desk.press(down.repeat(25)).contains("Sala 20 no showings")
 }
+
+test "a showing needs a screen and a film" {
+  var desk = Desk.new(Week.new())
+  expect desk.press("a").contains("Add a screen first")
+  expect desk.press("3a\r1a").contains("Add a film first")
+}
+
+test "a new showing follows the screen's last, unless another start is typed" {
+  var desk = Desk.new(cinema())
+  expect desk.press("a1202\tl\ts\t80\r").contains("12:02-13:47 #1\nSUB La Niña")
+  expect desk.press("a\r").contains("Sala 1, Thu 14 14:10: La Niña, SUB")
+  expect desk.press("").contains("160 expected")
+  expect desk.press("a25:00\r").contains("Start must be a time")
+  expect desk.press("{clear_field}14:10\r").contains("already has a showing at that very time")
+  expect desk.app.plan.week.showings.size == 2
+}
+
+test "the cursor follows a showing to another screen and day" {
+  var desk = Desk.new(cinema_with([showing(0, "12:00"), showing(2, "23:00", day: 1)]))
+  expect desk.press("e0030{down.repeat(4)}{left}{down}{right}\r")
+    .contains("Sala 3, Fri 15 00:30 (early Sat 16)")
+  expect not desk.press("d").contains("00:30") and desk.app.plan.week.showings.size == 1
+  expect desk.press("uu").contains("Sala 1, Thu 14 12:00")
+}
+
+test "plus and minus move a showing through midnight, but not out of its business day" {
+  var desk = Desk.new(cinema_with([showing(0, "23:55"), showing(1, "05:55"), showing(1, "05:45")]))
+  expect desk.press("++").contains("Thu 14 00:05 (early Fri 15)")
+  expect desk.press("---").contains("Thu 14 23:50")
+  expect desk.press("{down}++").contains("already has a showing at that very time")
+  expect desk.press("{right}+").contains("another business day")
+}
