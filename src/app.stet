@@ -3,7 +3,7 @@ import ./calendar { Day, Thursday, Time, days_per_week }
 import ./entry { Subject }
 import ./form { Form, Label }
 import ./plan { Plan }
-import ./suggest { step_minutes }
+import ./suggest { Advice, step_minutes }
 import ./week { Showing, Week }
 
 const usual_percent_full = 50
@@ -30,7 +30,11 @@ pub data Dialog { subject: Subject, form: Form, error: Text = "" }
 pub type App {
   pub readonly first_date: Thursday,
   pub readonly plan: Frozen<Plan>,
+  // The showings that have a flag, in the order that they start.
+  pub readonly flagged: Frozen<List<Size>>,
   pub readonly place: Place = Place {},
+  // For the selected showing. It's too slow to work out each time that the screen is drawn.
+  pub readonly advice: Advice? = none,
   pub dialog: Dialog? = none,
   // What came of the last key.
   pub notice: Text = "",
@@ -39,7 +43,10 @@ pub type App {
 }
 
 pub fn App.new(first_date: Thursday, take week: Week) -> App {
-  App { first_date, plan: Frozen.of(Plan.new(week)) }
+  plan = Plan.new(week)
+  var app = App { first_date, flagged: Frozen.of(plan.flagged()), plan: Frozen.of(plan) }
+  app.go_to(Place {})
+  app
 }
 
 // Goes to the place that's nearest to this one.
@@ -50,6 +57,11 @@ pub fn App.go_to(edit self, place: Place) {
     screen,
     column: nearest(place.column, @plan.week.lineup(place.day, screen).size),
     film: nearest(place.film, @plan.week.films.size),
+  }
+
+  @advice = none
+  if @place.tab == :grid and @selected_showing() is some(index) {
+    @advice = suggest.advice(@plan, index)
   }
 }
 
@@ -87,6 +99,7 @@ fn App.change_to(edit self, take week: Week) {
 
 fn App.restore(edit self, take week: Week, place: Place) {
   @plan = Frozen.of(Plan.new(week))
+  @flagged = Frozen.of(@plan.flagged())
   @go_to(place)
 }
 
@@ -174,6 +187,27 @@ fn App.reschedule(edit self, index: Size, start: Time) {
   week.change_showing(index, Showing { ..week.showings[index], start })
   @change_to(week)
   @go_to_showing(index)
+}
+
+pub fn App.take_suggestion(edit self) {
+  (some(index), some(:move_to(start))) = (@selected_showing(), @advice)
+    else return @say("There's no suggestion here. Press n for the next flag.")
+
+  @reschedule(index, start) catch _ { panic("nothing else starts at a workable start") }
+  @say("Moved to {calendar.clock_text(start)}. Press n for the next flag, or u to undo.")
+}
+
+// Goes round the week's flagged showings in order, from the selected one or else from this day.
+pub fn App.go_to_next_flag(edit self) {
+  first = @flagged.first() else return @say("Nothing is flagged.")
+  slots = @plan.slots
+  after = match @selected_showing() {
+    some(index) => (slots[index].start, slots[index].screen)
+    none => (calendar.minute_of_week(@place.day, calendar.day_opens), -1)
+  }
+
+  next = @flagged.first_where(index => (slots[index].start, slots[index].screen) > after) else first
+  @go_to_showing(next)
 }
 
 // Closes the dialog and makes its change, or else says why not, and returns any field that's wrong.

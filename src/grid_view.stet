@@ -28,6 +28,7 @@ pub fn show(edit app: App) {
   if ui.is_pressed(:right) { app.move_cursor(1, 0) }
   if ui.is_pressed(:char('+')) { app.nudge(1) }
   if ui.is_pressed(:char('-')) { app.nudge(-1) }
+  if ui.is_pressed(:char('s')) { app.take_suggestion() }
 }
 
 // The items that are in view, which change a page at a time.
@@ -134,5 +135,10 @@ fn details(app: App) {
 
   if flags.crowd is some(people) {
     ui.label(wording.crowd(app.plan, index, people), style: styles.trouble)
+  }
+
+  if app.advice is some(advice) {
+    style = if advice is :move_to(_) { styles.good } else { styles.caution }
+    ui.label(wording.advice(app.plan, index, advice), style: style)
   }
 }

@@ -16,6 +16,20 @@ fn may_be_offered(house: House, start: Int) -> Bool {
   house.first_start <= start <= house.last_start and start % step_minutes == 0
 }
 
+pub type Advice = move_to(Time) | no_workable_start | audience_too_large
+
+// What to do about a showing's flags, or none if it has none.
+pub fn advice(plan: Plan, index: Size) -> Advice? {
+  require index < plan.slots.size
+
+  claim if result is some(:move_to(start)) { nearest_start(plan, index) == some(start) }
+
+  flags = plan.flags(index)
+  if flags.is_clear() { return none }
+  if flags.clash is none and flags.crowd == plan.slots[index].people { return :audience_too_large }
+  if nearest_start(plan, index) is some(start) { :move_to(start) } else { :no_workable_start }
+}
+
 // Of two starts that are equally near, this gives the later, so that nobody who has seen the old
 // time misses the film.
 pub fn nearest_start(plan: Plan, index: Size) -> Time? {

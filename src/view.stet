@@ -6,6 +6,7 @@ import ./calendar
 import ./form_view
 import ./grid_view
 import ./list_views
+import ./promises
 import ./styles
 
 pub fn show(edit app: App) {
@@ -29,6 +30,7 @@ pub fn show(edit app: App) {
   if ui.is_pressed(:char('a')) { app.add() }
   if ui.is_pressed(:char('e')) or ui.is_pressed(:enter) { app.edit_selection() }
   if ui.is_pressed(:char('d')) or ui.is_pressed(:delete) { app.delete_selection() }
+  if ui.is_pressed(:char('n')) { app.go_to_next_flag() }
   if ui.is_pressed(:char('u')) { app.undo() }
   if ui.is_pressed(:char('q')) { ui.quit() }
   form_view.show(edit app)
@@ -55,16 +57,26 @@ fn day_bar(edit app: App) {
   ui.row(() => {
     for day in 0..calendar.days_per_week {
       name = calendar.short_date(calendar.business_date(app.first_date, day))
-      ui.label(" {name} ", style: Style { reverse: day == app.place.day })
+      has_flags = app.flagged.any(index => app.plan.week.showings[index].day == day)
+      style = Style { color: if has_flags { :red } else { :usual }, reverse: day == app.place.day }
+      ui.label(" {name}{if has_flags { "!" } else { " " }}", style: style)
     }
+
+    ui.spacer()
+    tally(app.flagged.size, "flagged", styles.trouble)
+    tally(promises.total_owed(app.plan.week), "owed", styles.caution)
   })
 
   if ui.is_pressed(:char('[')) { app.turn_day(-1) }
   if ui.is_pressed(:char(']')) { app.turn_day(1) }
 }
 
+fn tally(count: Int, word: Str, style: Style) {
+  ui.label(" {count} {word} ", style: if count == 0 { styles.good } else { style })
+}
+
 table key_hints(tab: Tab) -> Str {
-  :grid              => "[ ] day  a add  e edit  d delete  + - move  u undo  q quit"
+  :grid              => "[ ] day  a add  e edit  d delete  + - move  n next flag  u undo  q quit"
   :films or :screens => "a add  e edit  d delete  u undo  q quit"
 }
 

@@ -1,6 +1,6 @@
 // These tests type at the view, with no terminal.
-import ./helpers { cinema, cinema_with, first_date, showing }
-import ./week { Screen, Week }
+import ./helpers { at, cinema, cinema_with, first_date, showing }
+import ./week { House, Screen, Week }
 
 const up = "\x1b[A"
 const down = "\x1b[B"
@@ -155,4 +155,33 @@ test "plus and minus move a showing through midnight, but not out of its busines
   expect desk.press("---").contains("Thu 14 23:50")
   expect desk.press("{down}++").contains("already has a showing at that very time")
   expect desk.press("{right}+").contains("another business day")
+}
+
+test "n finds each flag in turn, and s takes the suggestion" {
+  var desk = Desk.new(cinema_with([
+    showing(1, "22:00", day: 2),
+    showing(1, "23:50", day: 2),
+    showing(0, "12:00"),
+  ]))
+
+  expect desk.press("").contains("Fri 15 Sat 16! Sun 17 Mon 18 Tue 19 Wed 20 2 flagged 2 owed")
+  expect desk.press("s").contains("There's no suggestion here")
+  expect desk.press("n").contains("Nearest workable start: 21:30, 30 min earlier.")
+  expect desk.press("n").contains("Nearest workable start: 00:20, 30 min later.")
+  expect desk.press("n").contains("Sala 2, Sat 16 22:00")
+
+  screen = desk.press("ns")
+  expect screen.contains("Sala 2, Sat 16 00:20 (early Sun 17)") and screen.contains("0 flagged")
+  expect desk.press("n").contains("Nothing is flagged")
+  expect desk.press("u").contains("Nearest workable start: 00:20")
+}
+
+test "it says so if no start would help" {
+  var week = cinema_with([showing(0, "12:00"), showing(0, "12:30"), showing(1, "18:00")])
+  week.house = House { lobby_capacity: 99, first_start: at("12:00"), last_start: at("13:00") }
+  var desk = Desk.new(week)
+  expect desk.press("").contains("No start in 12:00-13:00 works for this one.")
+  expect desk.press(down)
+    .contains("100 people come for this alone, and it holds 99.\nNo other start")
+  expect desk.press("s{up}s").contains("no suggestion") and desk.app.plan.week == week
 }

@@ -2,6 +2,7 @@
 import ./calendar { Thursday, clock_text }
 import ./clashes { Clash }
 import ./plan { Plan }
+import ./suggest { Advice }
 
 pub fn span(from: Int, until: Int) -> Text { "{clock_text(from)}-{clock_text(until)}" }
 
@@ -44,4 +45,19 @@ pub fn clash(plan: Plan, index: Size, found: Clash) -> Text {
 pub fn crowd(plan: Plan, index: Size, people: Int) -> Text {
   who = if people > plan.slots[index].people { "arrive together" } else { "come for this alone" }
   "Lobby: {people} people {who}, and it holds {plan.week.house.lobby_capacity}."
+}
+
+pub fn advice(plan: Plan, index: Size, found: Advice) -> Text {
+  match found {
+    :move_to(start) => {
+      shift = start - plan.week.showings[index].start
+      direction = if shift > 0 { "later" } else { "earlier" }
+      "Nearest workable start: {clock_text(start)}, {shift.abs()} min {direction}. Press s to take it."
+    }
+    :no_workable_start => {
+      hours = span(plan.week.house.first_start, plan.week.house.last_start)
+      "No start in {hours} works for this one. Move or delete another."
+    }
+    :audience_too_large => "No other start would help."
+  }
 }
