@@ -115,6 +115,8 @@ fn App.open(edit self, subject: Subject) {
   @dialog = Dialog { subject, form: entry.form_for(@plan.week, @first_date, subject) }
 }
 
+pub fn App.edit_house(edit self) { @open(:house) }
+
 pub fn App.add(edit self) {
   match @place.tab {
     :films => @open(:film(none))
@@ -226,6 +228,7 @@ pub fn App.submit(edit self) -> Label? {
     :screen(index) => @go_to(Place { ..@place, screen: index else @plan.week.screens.size - 1 })
     :film(index) => @go_to(Place { ..@place, film: index else @plan.week.films.size - 1 })
     :showing(index, _) => @go_to_showing(index else @plan.week.showings.size - 1)
+    :house => {}
   }
 
   none

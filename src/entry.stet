@@ -1,17 +1,18 @@
 // The forms with which a manager enters a week, and what each one changes.
 import ./calendar { Day, Thursday, clock_text, minutes_per_day }
 import ./form { Form, Invalid, choice, value, words }
-import ./week { Film, Promise, Screen, Showing, Version, Week, max_count }
+import ./week { Film, House, Promise, Screen, Showing, Version, Week, max_count }
 
 // What a form is about. A position is none for something that's being added. A showing's
 // form begins with the values that are given here.
-pub type Subject = screen(Size?) | film(Size?) | showing(Size?, Showing)
+pub type Subject = screen(Size?) | film(Size?) | showing(Size?, Showing) | house
 
 pub fn form_for(week: Week, first_date: Thursday, subject: Subject) -> Form {
   match subject {
     :screen(index) => screen_form(week, index)
     :film(index) => film_form(week, index)
     :showing(index, showing) => showing_form(week, first_date, index, showing)
+    :house => house_form(week.house)
   }
 }
 
@@ -21,6 +22,7 @@ pub fn apply(edit week: Week, subject: Subject, form: Form) {
     :screen(index) => apply_screen(edit week, index, form)
     :film(index) => apply_film(edit week, index, form)
     :showing(index, _) => apply_showing(edit week, index, form)
+    :house => week.house = read_house(form)
   }
 }
 
@@ -115,6 +117,39 @@ fn apply_showing(edit week: Week, index: Size?, form: Form) {
     if index is some(at) { week.change_showing(at, showing) } else { week.add_showing(showing) }
   } catch refusal {
     fail Invalid { label: :start, message: refusal.message }
+  }
+}
+
+fn house_form(house: House) -> Form {
+  Form {
+    title: "House rules",
+    fields: [
+      value(:trailers, "{house.trailer_minutes}"),
+      value(:crews, "{house.crews}"),
+      value(:lobby, "{house.lobby_capacity}"),
+      value(:arrival, "{house.arrival_minutes}"),
+      value(:first_start, clock_text(house.first_start)),
+      value(:last_start, clock_text(house.last_start)),
+    ],
+  }
+}
+
+fn read_house(form: Form) -> House {
+  (first_start, last_start) = (form.time(:first_start), form.time(:last_start))
+  if first_start > last_start {
+    fail Invalid {
+      label: :last_start,
+      message: "The last start is before the first. A day runs from 06:00.",
+    }
+  }
+
+  House {
+    trailer_minutes: form.number(:trailers, 0, minutes_per_day),
+    crews: form.number(:crews, 1, max_count),
+    lobby_capacity: form.number(:lobby, 1, max_count),
+    arrival_minutes: form.number(:arrival, 1, minutes_per_day),
+    first_start,
+    last_start,
   }
 }
 

@@ -18,6 +18,12 @@ pub table Label | text: Str {
   percent_full  | "Expected % full"
   screen        | "Screen"
   day           | "Business day"
+  trailers      | "Minutes of trailers"
+  crews         | "Cleaning crews"
+  lobby         | "People the lobby holds"
+  arrival       | "Minutes they wait there"
+  first_start   | "First start to suggest"
+  last_start    | "Last start to suggest"
 }
 
 pub type Input =

@@ -30,6 +30,7 @@ pub fn show(edit app: App) {
   if ui.is_pressed(:char('a')) { app.add() }
   if ui.is_pressed(:char('e')) or ui.is_pressed(:enter) { app.edit_selection() }
   if ui.is_pressed(:char('d')) or ui.is_pressed(:delete) { app.delete_selection() }
+  if ui.is_pressed(:char('h')) { app.edit_house() }
   if ui.is_pressed(:char('n')) { app.go_to_next_flag() }
   if ui.is_pressed(:char('u')) { app.undo() }
   if ui.is_pressed(:char('q')) { ui.quit() }
@@ -77,7 +78,7 @@ fn tally(count: Int, word: Str, style: Style) {
 
 table key_hints(tab: Tab) -> Str {
   :grid              => "[ ] day  a add  e edit  d delete  + - move  n next flag  u undo  q quit"
-  :films or :screens => "a add  e edit  d delete  u undo  q quit"
+  :films or :screens => "a add  e edit  d delete  h house rules  u undo  q quit"
 }
 
 fn status_line(app: App) {

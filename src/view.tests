@@ -185,3 +185,20 @@ test "it says so if no start would help" {
     .contains("100 people come for this alone, and it holds 99.\nNo other start")
   expect desk.press("s{up}s").contains("no suggestion") and desk.app.plan.week == week
 }
+
+test "a change to the house rules is worked through the grid" {
+  var desk = Desk.new(cinema_with([showing(0, "12:00"), showing(0, "14:20")]))
+  screen = desk.press("h20\t1\t250\t30\t1000\t0100\r")
+  expect screen.contains("X12:00-14:05 #1 X14:20-16:25 #1") and screen.contains("2 flagged")
+  expect desk.app.plan.week.house == House {
+    trailer_minutes: 20,
+    crews: 1,
+    lobby_capacity: 250,
+    arrival_minutes: 30,
+    first_start: at("10:00"),
+    last_start: at("01:00"),
+  }
+
+  expect desk.press("h\t0\r").contains("Cleaning crews must be")
+  expect desk.press("{clear_field}\t\t\t0200\r").contains("The last start is before the first")
+}
