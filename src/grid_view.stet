@@ -4,6 +4,7 @@ import extra/tui { Frame, Style }
 import ./app { App }
 import ./clashes { Cause }
 import ./list_views
+import ./load_view
 import ./plan { Plan }
 import ./styles
 import ./wording
@@ -19,7 +20,7 @@ pub fn show(edit app: App) {
   }
 
   ui.canvas((edit frame) => draw_table(edit frame, app))
-  ui.separator()
+  load_view.show(app)
   ui.column(height: :fixed(5), () => details(app))
 
   if ui.is_pressed(:up) { app.move_cursor(0, -1) }

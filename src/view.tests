@@ -202,3 +202,18 @@ test "a change to the house rules is worked through the grid" {
   expect desk.press("h\t0\r").contains("Cleaning crews must be")
   expect desk.press("{clear_field}\t\t\t0200\r").contains("The last start is before the first")
 }
+
+test "the strips show when the lobby and the crews are overwhelmed" {
+  var week = cinema_with([
+    showing(0, "12:00"),
+    showing(0, "14:20"),
+    showing(1, "12:00"),
+    showing(1, "14:30"),
+  ])
+  var calm = Desk.new(week)
+  expect calm.press("").contains("Lobby ▅▅ ▅▅\nCrews ············22·")
+
+  week.house = House { crews: 1, lobby_capacity: 150 }
+  var desk = Desk.new(week)
+  expect desk.press("").contains("Lobby !! !!\nCrews ············!!1")
+}
