@@ -12,6 +12,7 @@ pub table Tab | title: Str {
   grid        | "Grid"
   films       | "Films"
   screens     | "Screens"
+  crews       | "Crews"
 }
 
 // Where the manager is looking. A position is 0 if its list is empty. `column` counts along
@@ -121,6 +122,7 @@ pub fn App.add(edit self) {
   match @place.tab {
     :films => @open(:film(none))
     :screens => @open(:screen(none))
+    :crews => {}
     :grid if @plan.week.screens.is_empty() => @say("Add a screen first: press 3.")
     :grid if @plan.week.films.is_empty() => @say("Add a film first: press 2.")
     :grid => @open(:showing(none, @likely_showing()))
@@ -151,7 +153,7 @@ fn App.selection(self) -> Subject? {
   match @place.tab {
     :screens if not @plan.week.screens.is_empty() => :screen(@place.screen)
     :films if not @plan.week.films.is_empty() => :film(@place.film)
-    :films | :screens => none
+    :films | :screens | :crews => none
     :grid => @selected_showing().map(index => :showing(index, @plan.week.showings[index]))
   }
 }

@@ -1,9 +1,12 @@
 // The tabs that are plain tables.
 import extra/term_ui as ui
 import ./app { App, Place }
+import ./calendar { clock_text }
+import ./load
 import ./promises
 import ./styles
 import ./week { Version, Week }
+import ./wording
 
 const film_columns = [
   ui.TableColumn { title: "Film (showings/promised)" },
@@ -76,6 +79,33 @@ pub fn screens(edit app: App) {
   )
 
   if selected != app.place.screen { app.go_to(Place { ..app.place, screen: selected }) }
+}
+
+// Each crew's round for the day.
+pub fn crews(app: App) {
+  plan = app.plan
+  var round = List.filled_by(plan.slots.size, index => index)
+  round.retain(index => plan.week.showings[index].day == app.place.day)
+  round.sort_by(index => (plan.rota[index].crew, plan.rota[index].from))
+  if round.is_empty() { return empty("There's nothing to clean on this day.") }
+
+  ui.scroll_list("crews {app.place.day}", round.size, row => {
+    index = round[row]
+    (slot, cleaning) = (plan.slots[index], plan.rota[index])
+    if row == 0 or plan.rota[round[row - 1]].crew != cleaning.crew {
+      ui.label("Crew {cleaning.crew + 1}", style: styles.heading)
+    }
+
+    ui.row(gap: 2, padding: (2, 0), () => {
+      ui.label(wording.span(cleaning.from, cleaning.until))
+      ui.label(plan.week.screens[slot.screen].name, width: :fixed(16))
+      if cleaning.from > slot.end {
+        ui.label("dirty from {clock_text(slot.end)}", style: styles.muted)
+      }
+
+      if load.is_left_dirty(plan, index) { ui.label("too late", style: styles.trouble) }
+    })
+  })
 }
 
 pub fn empty(hint: Str) {

@@ -22,6 +22,10 @@ pub fn show(edit app: App) {
       day_bar(edit app)
       grid_view.show(edit app)
     }
+    :crews => {
+      day_bar(edit app)
+      list_views.crews(app)
+    }
     :films => list_views.films(edit app)
     :screens => list_views.screens(edit app)
   }
@@ -79,6 +83,7 @@ fn tally(count: Int, word: Str, style: Style) {
 table key_hints(tab: Tab) -> Str {
   :grid              => "[ ] day  a add  e edit  d delete  + - move  n next flag  u undo  q quit"
   :films or :screens => "a add  e edit  d delete  h house rules  u undo  q quit"
+  :crews             => "[ ] day  h house rules  n next flag  q quit"
 }
 
 fn status_line(app: App) {

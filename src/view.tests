@@ -217,3 +217,17 @@ test "the strips show when the lobby and the crews are overwhelmed" {
   var desk = Desk.new(week)
   expect desk.press("").contains("Lobby !! !!\nCrews ············!!1")
 }
+
+test "the crews' tab lists each crew's round, and what it reaches too late" {
+  var week = cinema_with([
+    showing(1, "12:00"),
+    showing(1, "14:30"),
+    showing(0, "12:00"),
+    showing(0, "14:20"),
+  ])
+  var desk = Desk.new(week)
+  expect desk.press("4")
+    .contains("Crew 1\n14:00-14:20 Sala 1\n16:20-16:40 Sala 1\nCrew 2\n14:00-14:20 Sala 2\n")
+  expect desk.press("h\t1\r").contains("14:20-14:40 Sala 2 dirty from 14:00 too late\n")
+  expect desk.press("]").contains("nothing to clean")
+}
