@@ -118,6 +118,8 @@ fn App.open(edit self, subject: Subject) {
 
 pub fn App.edit_house(edit self) { @open(:house) }
 
+pub fn App.copy_day(edit self) { @open(:copy_day(@place.day)) }
+
 pub fn App.add(edit self) {
   match @place.tab {
     :films => @open(:film(none))
@@ -230,6 +232,7 @@ pub fn App.submit(edit self) -> Label? {
     :screen(index) => @go_to(Place { ..@place, screen: index else @plan.week.screens.size - 1 })
     :film(index) => @go_to(Place { ..@place, film: index else @plan.week.films.size - 1 })
     :showing(index, _) => @go_to_showing(index else @plan.week.showings.size - 1)
+    :copy_day(_) => @say("Copied. Press u to undo.")
     :house => {}
   }
 

@@ -1,11 +1,11 @@
 // The forms with which a manager enters a week, and what each one changes.
-import ./calendar { Day, Thursday, clock_text, minutes_per_day }
+import ./calendar { Day, Thursday, clock_text, days_per_week, minutes_per_day }
 import ./form { Form, Invalid, choice, value, words }
 import ./week { Film, House, Promise, Screen, Showing, Version, Week, max_count }
 
 // What a form is about. A position is none for something that's being added. A showing's
 // form begins with the values that are given here.
-pub type Subject = screen(Size?) | film(Size?) | showing(Size?, Showing) | house
+pub type Subject = screen(Size?) | film(Size?) | showing(Size?, Showing) | house | copy_day(Day)
 
 pub fn form_for(week: Week, first_date: Thursday, subject: Subject) -> Form {
   match subject {
@@ -13,6 +13,7 @@ pub fn form_for(week: Week, first_date: Thursday, subject: Subject) -> Form {
     :film(index) => film_form(week, index)
     :showing(index, showing) => showing_form(week, first_date, index, showing)
     :house => house_form(week.house)
+    :copy_day(day) => copy_form(first_date, day)
   }
 }
 
@@ -23,6 +24,7 @@ pub fn apply(edit week: Week, subject: Subject, form: Form) {
     :film(index) => apply_film(edit week, index, form)
     :showing(index, _) => apply_showing(edit week, index, form)
     :house => week.house = read_house(form)
+    :copy_day(day) => apply_copy(edit week, day, form)
   }
 }
 
@@ -97,10 +99,7 @@ fn showing_form(week: Week, first_date: Thursday, index: Size?, showing: Showing
 }
 
 fn day_names(first_date: Thursday) -> List<Text> {
-  List.filled_by(
-    calendar.days_per_week,
-    day => calendar.long_date(calendar.business_date(first_date, day)),
-  )
+  List.filled_by(days_per_week, day => calendar.long_date(calendar.business_date(first_date, day)))
 }
 
 fn apply_showing(edit week: Week, index: Size?, form: Form) {
@@ -150,6 +149,24 @@ fn read_house(form: Form) -> House {
     arrival_minutes: form.number(:arrival, 1, minutes_per_day),
     first_start,
     last_start,
+  }
+}
+
+// The choices are the other days, starting with the next, and then all of them.
+fn copy_form(first_date: Thursday, from: Day) -> Form {
+  names = day_names(first_date)
+  targets = other_days(from).map(day => names[day]) + ["All the other days"]
+  Form { title: "Copy {names[from]}", fields: [choice(:target, targets, 0)] }
+}
+
+fn other_days(day: Day) -> List<Day> {
+  List.filled_by(days_per_week - 1, step => (day + step + 1) % days_per_week)
+}
+
+fn apply_copy(edit week: Week, from: Day, form: Form) {
+  (targets, chosen) = (other_days(from), form.chosen(:target))
+  for position, day in targets {
+    if chosen == position or chosen == targets.size { week.copy_day(from, day) }
   }
 }
 

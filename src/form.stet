@@ -24,6 +24,7 @@ pub table Label | text: Str {
   arrival       | "Minutes they wait there"
   first_start   | "First start to suggest"
   last_start    | "Last start to suggest"
+  target        | "Replace the showings of"
 }
 
 pub type Input =

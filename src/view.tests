@@ -231,3 +231,11 @@ test "the crews' tab lists each crew's round, and what it reaches too late" {
   expect desk.press("h\t1\r").contains("14:20-14:40 Sala 2 dirty from 14:00 too late\n")
   expect desk.press("]").contains("nothing to clean")
 }
+
+test "a day is copied to the next, or to all the others" {
+  var desk = Desk.new(cinema_with([showing(0, "12:00", day: 6)]))
+  expect desk.press("[c\r]").contains("Sala 1, Thu 14 12:00")
+  expect desk.press("2").contains("Río Bravo 105 min 2/2 0/1")
+  expect desk.press("1ca\r2").contains("Río Bravo 105 min 7/2 0/1")
+  expect desk.press("u2").contains("Río Bravo 105 min 2/2 0/1")
+}

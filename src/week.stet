@@ -137,6 +137,15 @@ pub fn Week.change_showing(edit self, index: Size, showing: Showing) {
 
 pub fn Week.remove_showing(edit self, index: Size) { @showings.remove(index) }
 
+// Replaces one day's showings with copies of another's.
+pub fn Week.copy_day(edit self, from: Day, to: Day) {
+  copies = @showings.filter(each => each.day == from).map(each => Showing { ..each, day: to })
+  @showings.retain(each => each.day != to)
+  for showing in copies {
+    @add_showing(showing) catch _ { panic("no two of one day's showings start together") }
+  }
+}
+
 // The positions of one screen's showings on one business day, earliest first.
 pub fn Week.lineup(self, day: Day, screen: Size) -> List<Size> {
   var found = List<Size>()

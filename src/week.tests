@@ -37,3 +37,11 @@ test "a day's lineup ends with its showings after midnight" {
 
   expect week.lineup(0, 0) == [4, 1, 0]
 }
+
+test "a copied day replaces what was there, so copying twice adds nothing" {
+  var week =
+    cinema_with([showing(0, "00:30"), showing(1, "12:00", day: 3), showing(1, "12:00", day: 4)])
+  for _ in 0..each(1, 2) { week.copy_day(0, 3) }
+  expect week.showings
+    == [showing(0, "00:30"), showing(1, "12:00", day: 4), showing(0, "00:30", day: 3)]
+}
