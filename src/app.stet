@@ -39,6 +39,8 @@ pub type App {
   pub dialog: Dialog? = none,
   // What came of the last key.
   pub notice: Text = "",
+  // Why the last change isn't saved. It stays until it is.
+  pub save_problem: Text = "",
   // How things were before each change, for undo.
   past: List<(Frozen<Week>, Place)> = [],
 }

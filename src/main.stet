@@ -1,6 +1,6 @@
-// showgrid [--week DATE]
+// showgrid FOLDER [--week DATE]
 //
-// Plans a cinema's week of showings on the terminal.
+// Plans a cinema's week of showings on the terminal, and saves it in FOLDER as it changes.
 import cli
 import io
 import screen_io { ScreenIo }
@@ -11,26 +11,51 @@ import zone
 import extra/term_ui as ui
 import ./app { App }
 import ./calendar { Thursday }
+import ./folder
 import ./view
 import ./week { Week }
 
 // Plans a cinema's week of showings.
 data Options {
-  week: Date?,  // open the week that has this date, as YYYY-MM-DD, and not the coming week
+  folder: cli.File,  // where the cinema's weeks are kept
+  week: Date?,       // open the week that has this date, as YYYY-MM-DD, and not the coming week
 }
 
-Options is cli.Cli { week as "--week DATE" }
+Options is cli.Cli { folder as "FOLDER", week as "--week DATE" }
 
 type Failure { message: LogLine }
 
 // How long the program has to finish after a signal such as SIGTERM.
 const time_to_stop = 5s
 
+const save_interval = 250ms
+
+// `saved` is the week as it was last saved or loaded.
+type State { app: App, saved: Week }
+
+fn State.is_saved(self) -> Bool { @app.plan.week == @saved }
+
+fn save(path: Path, edit state: State) {
+  folder.save(path, state.app.first_date, state.app.plan.week)
+  state.saved = state.app.plan.week
+}
+
+// After a failure the manager can go on working, and the save is tried again.
+fn autosave(path: Path, edit state: State) {
+  if not state.is_saved() and ui.every("save", save_interval) {
+    save(path, edit state) catch e { state.app.save_problem = "Not saved: {e}" }
+  }
+
+  if state.is_saved() { state.app.save_problem.clear() }
+}
+
 // Takes over the terminal, runs the view until it ends, and then puts the terminal back.
-fn run_on_screen(edit app: App) -> ui.Ending {
+fn run_on_screen(path: Path, edit state: State) -> ui.Ending {
   (ending, received) = terminal.full_screen(time_to_stop, screen => with ScreenIo = screen.io() {
-    ui.run(edit app, (edit draft, edit provider) => with ui.View = edit provider {
-      view.show(edit draft)
+    options = ui.Options { uses_mouse: false, uses_alt: false }
+    ui.run(edit state, options, (edit draft, edit provider) => with ui.View = edit provider {
+      view.show(edit draft.app)
+      autosave(path, edit draft)
     })
   })
 
@@ -52,9 +77,48 @@ fn a_week_from_today() -> Date {
   here.to_local(Clock.now() + 7 * 24h).date
 }
 
+// Two copies would save over each other's changes.
+fn lock_folder(path: Path) -> io.Lock {
+  {
+    io.make_folders(path)
+    io.lock("{path}/", wait: 0s)
+  } catch e {
+    if e.reason is :busy {
+      fail Failure { message: "that folder is open in another showgrid" }
+    }
+
+    fail Failure { message: "can't use the folder: {e}" }
+  }
+}
+
+fn load(path: Path, first_date: Thursday) -> Week {
+  folder.load(path, first_date) catch e {
+    message: LogLine = match e {
+      io.Error(problem) => "can't read the week: {problem}"
+      folder.Unreadable(file) => "the file for {file.first_date} isn't valid: {file.reason}"
+    }
+
+    fail Failure { message }
+  }
+}
+
 fn run(options: Options) -> ui.Ending {
-  var app = App.new(chosen_week(options), Week.new())
-  run_on_screen(edit app) catch e { fail Failure { message: "can't use the terminal: {e}" } }
+  (path, first_date) = (options.folder.path(), chosen_week(options))
+  _lock = lock_folder(path)
+  week = load(path, first_date)
+  var state = State { app: App.new(first_date, week), saved: week }
+  ending = run_on_screen(path, edit state) catch e {
+    fail Failure { message: "can't use the terminal: {e}" }
+  }
+
+  if not state.is_saved() {
+    save(path, edit state) catch e {
+      Console.print(folder.as_saved(state.app.plan.week))
+      fail Failure { message: "can't save the week, so it's printed above: {e}" }
+    }
+  }
+
+  ending
 }
 
 fn main() -> u8 {

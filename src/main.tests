@@ -1,38 +1,140 @@
-// These tests run the real main on a fake terminal. Time is simulated, so waiting takes no time.
-import sockets { FakeSignals }
-import system { FakeEnv, FakeLog, FakeStdin, FakeStdout }
-import unix { FakeTerminal }
+// These tests run the real main on a simulated machine, where waiting takes no time.
+import tasks
+import extra/tui
+import server/scenarios { HostProcess, becomes_true, read_file, start_command, write_file }
+import ./helpers { cinema, cinema_with, showing }
 
-with Env = FakeEnv { vars: Map(), arguments: ["--week", "2027-01-16"] },
-  Log = FakeLog.new(),
-  Signals = FakeSignals.new(),
-  Stdin = FakeStdin { input: [], stays_open: true },
-  Stdout, Console = FakeStdout.new(),
-  Terminal = FakeTerminal.new()
+const week_file = "cine/2027-01-14.json"
 
-test "q quits, and the terminal is put back" {
-  // If the q were lost, the program would rightly keep running.
-  run_as_written()
-  Stdin.after(1s, "]")
-  Stdin.after(2s, "q")
-  expect main() == 0 and Terminal.mode is :normal
-  expect Stdout.out.contains("Thu 14")
+fn with_saved_week(week: Week, scene: fn()) {
+  scenarios.run(main, autostart: false, files: [(week_file, folder.as_saved(week))], scene)
 }
 
-test "Ctrl-C isn't a success" {
-  run_as_written()
-  Stdin.after(1s, "\x03")
-  expect main() == 130
+fn screen(program: HostProcess) -> Text {
+  var pane = tui.Pane.new(80, 24, 0)
+  _ = pane.push(program.terminal_output().bytes)
+  pane.frame(0).text()
 }
 
-test "the terminal is put back after SIGTERM" {
-  run_as_written()  // If the signal were lost, the program would rightly keep running.
-  Signals.after(1s, :term)
-  _ = main()
-  expect Terminal.mode is :normal and Signals.exit_signal == :term
+// Types the keys, and waits for the screen to show the text.
+fn press(program: HostProcess, keys: Str, expected: Str) {
+  program.type_text(keys)
+  expect becomes_true(2s, () => screen(program).contains(expected))
 }
 
-test "it says so if there's no terminal" {
-  Terminal.attached = false
-  expect main() == 1 and Log.lines.any(line => line.contains("can't use the terminal"))
+fn start(date: Str = "2027-01-14") -> HostProcess {
+  start_command("cine --week {date}", has_terminal: true)
+}
+
+fn open(date: Str = "2027-01-14") -> HostProcess {
+  program = start(date)
+  expect becomes_true(2s, () => screen(program).contains("Week of"))
+  program
+}
+
+fn quit(program: HostProcess) {
+  program.type_text("q")
+  expect program.wait_for_exit(2s) == 0
+}
+
+fn expect_failure(program: HostProcess, message: Str) {
+  expect program.wait_for_exit(2s) == 1
+  expect program.terminal_output().contains(message)
+}
+
+test "a week is entered from nothing, and is there the next time" with scenarios {
+  scenarios.run(main, autostart: false, () => {
+    first = open("2027-01-17")
+    first.type_text("3a\r2aRoma\t135\r1a0030\r")
+    quit(first)
+    press(open(), "", "00:30-03:00")
+  })
+}
+
+test "a change is kept however the program is stopped" with scenarios {
+  with_saved_week(cinema(), () => {
+    program = open()
+    press(program, "a\r", "11:00-13:00")
+    match each("Ctrl-C", "hangup", "kill") {
+      "Ctrl-C" => {
+        program.type_text("\x03")
+        expect program.wait_for_exit(2s) == 130
+      }
+      "hangup" => program.signal(:hup)
+      else => {
+        _ = tasks.sleep(save_interval * 2)
+        program.signal(:kill)
+      }
+    }
+
+    expect program.wait_for_exit(10s) is not none
+    expect read_file(week_file) == folder.as_saved(cinema_with([showing(0, "11:00")]))
+  })
+}
+
+test "a new week has the last one's screens and films, and leaves it alone" with scenarios {
+  earlier = cinema_with([showing(0, "12:00")])
+  with_saved_week(earlier, () => {
+    later = open("2027-01-28")
+    press(later, "", "0 owed")
+    press(later, "a\r", "11:00-13:00")
+    expect not screen(later).contains("12:00-14:00")
+    quit(later)
+    expect read_file(week_file) == folder.as_saved(earlier)
+    press(open("2027-01-07"), "", "Start with the screens")
+  })
+}
+
+test "a second copy is kept out until the first has gone" with scenarios {
+  with_saved_week(cinema(), () => {
+    first = open()
+    expect_failure(start(), "open in another showgrid")
+    press(first, "a\r", "11:00-13:00")
+    quit(first)
+    press(open(), "", "11:00-13:00")
+  })
+}
+
+test "a damaged week is refused, and isn't saved over" with scenarios {
+  (good, bad) = each(
+    ("\"crews\": 2", "\"crews\": 0"),
+    ("\"film\": 0", "\"film\": 2"),
+    ("\"start\": 725", "\"start\": 720"),
+    ("\"films\"", "\"flims\""),
+    ("]", ""),
+  )
+
+  damaged =
+    folder.as_saved(cinema_with([showing(0, "12:00"), showing(0, "12:05")])).replace(good, bad)
+  with_saved_week(cinema(), () => {
+    write_file(week_file, damaged)
+    expect_failure(start(), "the file for 2027-01-14 isn't valid")
+    expect read_file(week_file) == damaged
+  })
+}
+
+test "a full disk is reported, and the week is saved or else printed" with scenarios {
+  with_saved_week(cinema(), () => {
+    program = open()
+    scenarios.main_host().edit_disk(disk => disk.free_bytes = 0)
+    press(program, "a\r", "Not saved")
+    expect read_file(week_file) == folder.as_saved(cinema())
+
+    if each(true, false) {
+      program.type_text("q")
+      expect_failure(program, "\"start\": 660")
+    } else {
+      scenarios.main_host().edit_disk(disk => disk.free_bytes = 1 << 30)
+      expect becomes_true(2s, () => not screen(program).contains("Not saved"))
+      expect read_file(week_file) == folder.as_saved(cinema_with([showing(0, "11:00")]))
+    }
+  })
+}
+
+test "it says so if there's no terminal, or no such week" with scenarios {
+  with_saved_week(cinema(), () => {
+    result = scenarios.run_command("cine --week 2027-01-14")
+    expect result.exit_code == 1 and result.stderr.contains("can't use the terminal")
+    expect_failure(start("9999-12-31"), "too near the calendar's end")
+  })
 }

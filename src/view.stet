@@ -87,6 +87,7 @@ table key_hints(tab: Tab) -> Str {
 }
 
 fn status_line(app: App) {
+  if not app.save_problem.is_empty() { ui.text(app.save_problem, style: styles.alarm) }
   if app.notice.is_empty() {
     ui.label(key_hints(app.place.tab), style: styles.muted)
   } else {

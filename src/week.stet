@@ -1,4 +1,5 @@
 // One week's program, as the manager entered it. Everything else is worked out from this.
+import json { Json }
 import ./calendar { Day, Time }
 
 pub type Name = Text where not it.is_blank(), "can't be blank"
@@ -56,9 +57,12 @@ pub type Week {
   }
 
   // No showing is entered twice, which would count it twice toward its promise.
+  // allow(slow-guard): The largest cinemas have under 2,000 showings in a week.
   claim every i in 0..@showings.size {
     every j in 0..@showings.size { i == j or not start_together(@showings[i], @showings[j]) }
   }
+
+pub Week is Json { is_saved = true }
 
 pub table Refusal | message: Str {
   start_taken     | "That screen already has a showing at that very time."
@@ -72,6 +76,11 @@ pub fn start_together(a: Showing, b: Showing) -> Bool {
 }
 
 pub fn Week.new() -> Week { Week {} }
+
+// The start of a later week, with the same house, screens and films, and nothing promised or shown.
+pub fn Week.carried_over(self) -> Week {
+  Week { ..self, films: @films.map(film => Film { ..film, promise: Promise {} }), showings: [] }
+}
 
 pub fn Week.add_screen(edit self, take screen: Screen) { @screens.push(screen) }
 
