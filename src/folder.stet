@@ -1,8 +1,10 @@
-// The cinema's folder, which has a file for each week, such as 2027-01-14.json.
+// The cinema's folder, which has a file for each week, such as 2027-01-14.json, and its listings.
 import io
 import json
 import time { Date }
 import ./calendar { Thursday }
+import ./listings
+import ./plan { Plan }
 import ./week { Week }
 
 pub data Unreadable { first_date: Date, reason: LogLine }
@@ -23,3 +25,11 @@ pub fn save(folder: Path, first_date: Thursday, week: Week) {
 }
 
 pub fn as_saved(week: Week) -> Text { "{json.pretty(json.encode(week))}\n" }
+
+// Returns the names of the files.
+pub fn export(folder: Path, first_date: Thursday, plan: Plan) -> Text {
+  name = "cartelera-{first_date}"
+  io.save("{folder}/{name}.txt", listings.as_page(plan.week, first_date))
+  io.save("{folder}/{name}.csv", listings.as_csv(plan, first_date))
+  "{name}.txt and .csv"
+}

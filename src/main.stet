@@ -12,6 +12,7 @@ import extra/term_ui as ui
 import ./app { App }
 import ./calendar { Thursday }
 import ./folder
+import ./promises
 import ./view
 import ./week { Week }
 
@@ -49,12 +50,24 @@ fn autosave(path: Path, edit state: State) {
   if state.is_saved() { state.app.save_problem.clear() }
 }
 
+fn export(path: Path, edit app: App) {
+  names = folder.export(path, app.first_date, app.plan) catch e {
+    app.notice = "Not exported: {e}"
+    return
+  }
+
+  app.notice = "Exported {names}."
+  (flagged, owed) = (app.flagged.size, promises.total_owed(app.plan.week))
+  if flagged > 0 or owed > 0 { app.notice.add(" Careful: {flagged} flagged, {owed} owed.") }
+}
+
 // Takes over the terminal, runs the view until it ends, and then puts the terminal back.
 fn run_on_screen(path: Path, edit state: State) -> ui.Ending {
   (ending, received) = terminal.full_screen(time_to_stop, screen => with ScreenIo = screen.io() {
     options = ui.Options { uses_mouse: false, uses_alt: false }
     ui.run(edit state, options, (edit draft, edit provider) => with ui.View = edit provider {
       view.show(edit draft.app)
+      if ui.is_pressed(:char('x')) { export(path, edit draft.app) }
       autosave(path, edit draft)
     })
   })

@@ -85,6 +85,19 @@ test "a new week has the last one's screens and films, and leaves it alone" with
   })
 }
 
+test "x exports the listings, and warns if the week isn't finished" with scenarios {
+  with_saved_week(cinema_with([showing(0, "12:00"), showing(0, "13:00")]), () => {
+    program = open()
+    press(program, "x", "Exported cartelera-2027-01-14.txt and .csv. Careful: 2 flagged, 2 owed.")
+    press(program, "nsx", "Careful: 0 flagged, 2 owed.")
+    expect (read_file("cine/cartelera-2027-01-14.txt") else "").contains("12:00  14:20")
+    expect (read_file("cine/cartelera-2027-01-14.csv") else "").contains("14:20,16:20,Sala 1")
+
+    scenarios.main_host().edit_disk(disk => disk.free_bytes = 0)
+    press(program, "x", "Not exported")
+  })
+}
+
 test "a second copy is kept out until the first has gone" with scenarios {
   with_saved_week(cinema(), () => {
     first = open()
