@@ -37,6 +37,7 @@ pub type App {
   // For the selected showing. It's too slow to work out each time that the screen is drawn.
   pub readonly advice: Advice? = none,
   pub dialog: Dialog? = none,
+  pub is_showing_help: Bool = false,
   // What came of the last key.
   pub notice: Text = "",
   // Why the last change isn't saved. It stays until it is.

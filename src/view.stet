@@ -5,6 +5,7 @@ import ./app { App, Place, Tab }
 import ./calendar
 import ./form_view
 import ./grid_view
+import ./help_view
 import ./list_views
 import ./promises
 import ./styles
@@ -37,8 +38,10 @@ pub fn show(edit app: App) {
   if ui.is_pressed(:char('h')) { app.edit_house() }
   if ui.is_pressed(:char('n')) { app.go_to_next_flag() }
   if ui.is_pressed(:char('u')) { app.undo() }
+  if ui.is_pressed(:char('?')) { app.is_showing_help = true }
   if ui.is_pressed(:char('q')) { ui.quit() }
   form_view.show(edit app)
+  help_view.show(edit app)
 }
 
 fn title_bar(edit app: App) {
@@ -81,9 +84,9 @@ fn tally(count: Int, word: Str, style: Style) {
 }
 
 table key_hints(tab: Tab) -> Str {
-  :grid              => "[ ] day  a add  e edit  d delete  + - move  n next flag  u undo  q quit"
-  :films or :screens => "a add  e edit  d delete  h house rules  u undo  q quit"
-  :crews             => "[ ] day  h house rules  n next flag  q quit"
+  :grid              => "[ ] day  a add  e edit  d delete  n next flag  u undo  x export  ? help  q quit"
+  :films or :screens => "a add  e edit  d delete  h house rules  u undo  ? help  q quit"
+  :crews             => "[ ] day  h house rules  n next flag  ? help  q quit"
 }
 
 fn status_line(app: App) {

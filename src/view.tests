@@ -239,3 +239,9 @@ test "a day is copied to the next, or to all the others" {
   expect desk.press("1ca\r2").contains("Río Bravo 105 min 7/2 0/1")
   expect desk.press("u2").contains("Río Bravo 105 min 2/2 0/1")
 }
+
+test "the help lists the keys, and takes none of them while it's open" {
+  var desk = Desk.new(cinema_with([showing(0, "12:00")]))
+  expect desk.press("?d").contains("take the suggested start")
+  expect desk.press(escape).contains("Sala 1 12:00-14:00")
+}
