@@ -1,5 +1,7 @@
 // These tests type at the view, with no terminal.
-import ./helpers { at, cinema, cinema_with, first_date, showing }
+import ./helpers { Draft, at, cinema, cinema_with, drafted, first_date, showing }
+import ./plan { Plan }
+import ./suggest
 import ./week { House, Screen, Week }
 
 const up = "\x1b[A"
@@ -244,4 +246,69 @@ test "the help lists the keys, and takes none of them while it's open" {
   var desk = Desk.new(cinema_with([showing(0, "12:00")]))
   expect desk.press("?d").contains("take the suggested start")
   expect desk.press(escape).contains("Sala 1 12:00-14:00")
+}
+
+// Each is a key, or enough keys to get through a form.
+const moves = [
+  "1",
+  "2",
+  "3",
+  "4",
+  "[",
+  "]",
+  "a",
+  "e",
+  "d",
+  "u",
+  "n",
+  "s",
+  "c",
+  "h",
+  "?",
+  "+",
+  "-",
+  "\r",
+  "\t",
+  "ñ",
+  up,
+  down,
+  left,
+  right,
+  escape,
+  "a\r",
+  "ns",
+  "ca\r",
+  "e0555\r",
+  "e0600\r",
+  "h1440\t1\t1\t1440\r",
+  "2e\t1440\r1",
+  "3e\t99999\t1440\r1",
+]
+
+test "whatever is typed, the flags and the advice are up to date, and it can all be undone" (
+  drafts: List<Draft>,
+  choices: List<u8>,
+) {
+  var desk = Desk.new(drafted(drafts))
+  for choice in choices.first_items(25) {
+    desk.session.send_keys(moves[Int(choice) % moves.size])
+    _ = desk.frame()
+    fresh = Plan.new(desk.app.plan.week)
+    expect desk.app.flagged[..] == fresh.flagged()[..]
+    if desk.app.place.tab == :grid and desk.app.selected_showing() is some(index) {
+      expect desk.app.advice == suggest.advice(fresh, index)
+    }
+  }
+
+  for _ in 0..50 { desk.app.undo() }
+  expect desk.app.plan.week == drafted(drafts)
+}
+
+test "every tab can be drawn on a terminal of any size" {
+  var desk = Desk.new(cinema_with([showing(0, "06:00"), showing(0, "06:05"), showing(2, "05:59")]))
+  desk.session.resize((each(1, 7, 30, 300), each(1, 12, 100)))
+  for keys in [right, "2", "3", "4", "1a", escape, "?"] { _ = desk.press(keys) }
+
+  desk.session.resize((80, 24))
+  expect desk.press(escape).contains("Sala 1, Thu 14 06:05")
 }

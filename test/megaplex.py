@@ -1,0 +1,77 @@
+#!/usr/bin/env python3
+"""Takes a very large week through the built program, and checks what it saves and exports.
+
+The argument, if there's one, is the number of screens. Each has seven showings a day.
+"""
+import csv
+import fcntl
+import json
+import os
+import pty
+import select
+import struct
+import subprocess
+import sys
+import termios
+import time
+
+SCREENS = int(sys.argv[1]) if len(sys.argv) > 1 else 40
+SAVED = "cine/2027-01-14.json"
+
+
+def make_week(crews):
+    showings = [
+        dict(film=screen, version="dubbed", screen=screen, day=day, percent_full=50,
+             start=660 + screen * 7 % 120 + turn * 130)
+        for day in range(7) for screen in range(SCREENS) for turn in range(7)
+    ]
+    showings[1]["start"] = showings[0]["start"] + 100  # This overlaps the first.
+    return dict(
+        house=dict(crews=crews, lobby_capacity=SCREENS * 30, first_start=360, last_start=1795),
+        screens=[dict(name=f"Sala {n}", seats=200, cleaning_minutes=15) for n in range(SCREENS)],
+        films=[dict(title=f"Película {n}", minutes=90) for n in range(SCREENS)],
+        showings=showings,
+    )
+
+
+def run(week, keys):
+    """Types the keys, which end with q, and returns the week that was saved."""
+    os.makedirs("cine", exist_ok=True)
+    with open(SAVED, "w") as file:
+        json.dump(week, file)
+
+    ours, theirs = pty.openpty()
+    fcntl.ioctl(theirs, termios.TIOCSWINSZ, struct.pack("HHHH", 50, 160, 0, 0))
+    began = time.monotonic()
+    child = subprocess.Popen([os.environ["PROGRAM"], "cine", "--week", "2027-01-14"],
+                             stdin=theirs, stdout=theirs, stderr=theirs)
+    output, untyped = b"", keys.encode()
+    try:
+        while child.poll() is None:
+            assert time.monotonic() - began < 60, "it took over a minute"
+            if select.select([ours], [], [], 0.05)[0]:
+                output += os.read(ours, 1 << 16)
+            if untyped and b"flagged" in output:
+                os.write(ours, untyped)
+                untyped = b""
+    finally:
+        child.kill()
+
+    assert child.returncode == 0 and b"panic" not in output, output[-500:]
+    print(f"{len(keys)} keys with {week['house']['crews']} crews: {time.monotonic() - began:.1f} s")
+    with open(SAVED) as file:
+        return json.load(file)
+
+
+# With enough crews, the suggestion clears the overlap, and moves nothing else.
+week = make_week(crews=SCREENS)
+saved = run(week, "nsxq")
+week["showings"][1]["start"] = week["showings"][0]["start"] + 120
+assert saved["showings"] == week["showings"]
+with open("cine/cartelera-2027-01-14.csv", encoding="utf-8-sig") as file:
+    assert len(list(csv.DictReader(file))) == len(week["showings"])
+
+# With one, nearly everything is flagged, and a search has to try every start.
+week = make_week(crews=1)
+saved = run(week, "nnns+-]2341ca\rxq")
+assert len(saved["showings"]) == len(week["showings"])
