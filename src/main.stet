@@ -121,17 +121,21 @@ fn run(options: Options) -> ui.Ending {
   week = load(path, first_date)
   var state = State { app: App.new(first_date, week), saved: week }
   ending = run_on_screen(path, edit state) catch e {
+    save_or_print(path, edit state)
     fail Failure { message: "can't use the terminal: {e}" }
   }
 
-  if not state.is_saved() {
-    save(path, edit state) catch e {
-      Console.print(folder.as_saved(state.app.plan.week))
-      fail Failure { message: "can't save the week, so it's printed above: {e}" }
-    }
-  }
-
+  save_or_print(path, edit state)
   ending
+}
+
+// This is the last chance to keep the manager's work.
+fn save_or_print(path: Path, edit state: State) {
+  if state.is_saved() { return }
+  save(path, edit state) catch e {
+    Console.print(folder.as_saved(state.app.plan.week))
+    fail Failure { message: "can't save the week, so it's printed above: {e}" }
+  }
 }
 
 fn main() -> u8 {

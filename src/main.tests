@@ -51,6 +51,18 @@ test "a week is entered from nothing, and is there the next time" with scenarios
   })
 }
 
+test "with no date, it opens the week that starts next Thursday" with scenarios {
+  with_saved_week(cinema(), () => {
+    _ = tasks.sleep(24h * each(0..7))
+    var next = time.date(Clock.now() + 24h)
+    while next.weekday() != 4 {
+      next = next.plus_days(1) else panic("it's not the year 9999")
+    }
+
+    press(start_command("cine", has_terminal: true), "", "Week of {calendar.long_date(next)}")
+  })
+}
+
 test "a change is kept however the program is stopped" with scenarios {
   with_saved_week(cinema(), () => {
     program = open()
