@@ -48,6 +48,8 @@ pub fn Plan.flags(self, index: Size) -> Flags {
 
 // The positions of the showings that have a flag, in the order that they start.
 pub fn Plan.flagged(self) -> List<Size> {
+  claim every index in 0..@slots.size { result.has(index) == not @flags(index).is_clear() }
+
   var found = List<Size>()
   for index in 0..@slots.size {
     if not @flags(index).is_clear() { found.push(index) }

@@ -4,7 +4,7 @@ import ./clashes { is_clash, stay_apart }
 import ./crews { Cleaning }
 import ./lobby
 import ./plan { Plan }
-import ./timeline { Slot }
+import ./timeline { Slot, describes }
 import ./week { House, Showing }
 
 // Listings go by five minutes.
@@ -63,6 +63,16 @@ pub fn nearest_start(plan: Plan, index: Size) -> Time? {
 // The week's slots, with one showing at another start on its business day.
 fn moved(plan: Plan, index: Size, start: Time) -> List<Slot> {
   require index < plan.slots.size
+
+  spec showings = plan.week.showings
+  claim result.size == showings.size
+  claim every i in 0..result.size {
+    describes(
+      result[i],
+      if i == index { Showing { ..showings[i], start } } else { showings[i] },
+      plan.week,
+    )
+  }
 
   shift = start - plan.week.showings[index].start
   slot = plan.slots[index]
