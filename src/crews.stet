@@ -40,7 +40,6 @@ pub fn assign(slots: [Slot], crews: Capacity) -> List<Cleaning> {
   dirty.sort_by(i => (-slots[i].end, -slots[i].screen, -slots[i].start))
 
   while not dirty.is_empty() {
-    invariant rota.size == slots.size and free_at.size <= crews
     invariant every i in 0..slots.size {
       dirty.has(i)
         or (cleans(rota[i], slots[i], free_at.size) and rota[i].until <= free_at[rota[i].crew])

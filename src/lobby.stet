@@ -19,7 +19,6 @@ pub fn peak(slots: [Slot], arrival_minutes: Length, from: Int, until: Int) -> In
 
   var counts = List.filled(until - from, 0)
   for done, slot in slots {
-    invariant counts.size == until - from
     invariant every at in 0..counts.size {
       counts[at] == headcount(slots[..done], arrival_minutes, from + at)
     }

@@ -46,6 +46,7 @@ pub fn nearest_start(plan: Plan, index: Size) -> Time? {
 
   current = plan.week.showings[index].start
   for distance in 0..calendar.minutes_per_day {
+    // No nearer start works.
     invariant every other: Time {
       if (other - now).abs() < distance {
         not (may_be_offered(house, other) and works(plan, index, other))
