@@ -48,7 +48,9 @@ pub fn Plan.flags(self, index: Size) -> Flags {
 
 // The positions of the showings that have a flag, in the order that they start.
 pub fn Plan.flagged(self) -> List<Size> {
-  claim every index in 0..@slots.size { result.has(index) == not @flags(index).is_clear() }
+  claim every index in 0..@slots.size {
+    result.has(index) == (@flags(index).clash is not none or @flags(index).crowd is not none)
+  }
 
   var found = List<Size>()
   for index in 0..@slots.size {

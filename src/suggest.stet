@@ -23,6 +23,8 @@ pub fn advice(plan: Plan, index: Size) -> Advice? {
   require index < plan.slots.size
 
   claim if result is some(:move_to(start)) { nearest_start(plan, index) == some(start) }
+  claim if result is some(:no_workable_start) { nearest_start(plan, index) is none }
+  claim if plan.flags(index).clash is not none { result is some(:move_to(_) | :no_workable_start) }
 
   flags = plan.flags(index)
   if flags.is_clear() { return none }
