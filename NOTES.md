@@ -4,6 +4,7 @@
 - **When does a business day end?** The spec only says that showings after midnight belong to the day before. Here a day runs from 06:00 to 05:59.
 - **May a screen wait for a crew?** Here it may, and it's only a clash if it isn't clean by its next start. It needn't be clean any earlier, so time for seating belongs in the screen's cleaning time.
 - **Does a showing that clashes count toward its promise?** Here it does, since it's flagged until it's moved or deleted.
+- **Which language should the interface be in?** It's in English, like the spec, and only the public listings are in Spanish.
 - **What about a film that was made in Spanish?** It's neither dubbed nor subtitled, so there's a third version, ESP, with a promise of its own.
 
 ## Rules that must always hold
@@ -14,3 +15,19 @@
 5. A showing after midnight belongs to the previous business day.
 6. Each showing counts once toward its promise, and only in the right language version.
 7. A saved week is never lost or half written.
+
+## Other rules
+- A time from 00:00 to 05:59 that's entered for Friday means Friday night. The exported page marks it with `*`, and the CSV gives both dates.
+- A showing's start is when its trailers begin.
+- Crews are alike, work all hours and take no time to walk. The one that has been free longest takes the dirty screen that's needed soonest. It holds off for a film that's about to end only if that gets both screens ready in time.
+- An audience is the screen's seats times the showing's expected percentage, rounded up. All of it is in the lobby for the house's waiting time before the start. People who are leaving aren't counted.
+- Both showings in a clash are flagged, and so is every showing whose audience is in a crowd.
+- A suggestion moves one showing, on its own screen and business day. Of two starts that are as near, it's the later.
+- A showing that clashes can be entered, saved and exported, and an export warns of what's flagged or owed. Only a second showing on the same screen at the same minute is refused.
+- A film or a screen can't be deleted while it has showings, and two can't have the same name.
+- Lengths are at most a day, and counts at most 99,999.
+- A week with no file starts with the house rules, screens and films of the latest earlier week, and no promises or showings. It gets a file at its first change.
+- Each week is checked alone, so Wednesday night isn't compared with the next week's Thursday morning. Changes of the clock aren't allowed for.
+- Only one copy of the program can have a folder open. A damaged file is refused, and left as it is.
+- A save that fails is shown and tried again. If it still fails at the end, the week is printed, and the exit code is 1.
+- Undo goes back as far as the start of this run.
