@@ -79,20 +79,70 @@ pub fn Week.new() -> Week { Week {} }
 
 // The start of a later week, with the same house, screens and films, and nothing promised or shown.
 pub fn Week.carried_over(self) -> Week {
+  claim result.house == @house and result.screens == @screens and result.showings.is_empty()
+  claim result.films.size == @films.size
+  claim every i in 0..@films.size { result.films[i] == Film { ..@films[i], promise: Promise {} } }
+
   Week { ..self, films: @films.map(film => Film { ..film, promise: Promise {} }), showings: [] }
 }
 
-pub fn Week.add_screen(edit self, take screen: Screen) { @screens.push(screen) }
+// The two weeks have the same house rules, screens and films, though maybe not the same showings.
+pub spec fn same_cinema(a: Week, b: Week) -> Bool {
+  a.house == b.house and a.screens == b.screens and a.films == b.films
+}
 
-pub fn Week.change_screen(edit self, index: Size, take screen: Screen) { @screens[index] = screen }
+// The next three say all that a change to the showings does. Other modules' proofs start from them.
+pub spec fn is_replaced(before: Week, after: Week, index: Size, showing: Showing) -> Bool {
+  same_cinema(before, after)
+    and index < before.showings.size
+    and after.showings == before.showings[..index] + [showing] + before.showings[index + 1..]
+}
+
+pub spec fn is_removed(before: Week, after: Week, index: Size) -> Bool {
+  same_cinema(before, after)
+    and index < before.showings.size
+    and after.showings == before.showings[..index] + before.showings[index + 1..]
+}
+
+pub spec fn is_copied(before: Week, after: Week, from: Day, to: Day) -> Bool {
+  same_cinema(before, after)
+    and after.showings
+      == before.showings.filter(each => each.day != to)
+        + before.showings.filter(each => each.day == from).map(each => Showing { ..each, day: to })
+}
+
+pub fn Week.add_screen(edit self, take screen: Screen) {
+  claim @screens == old @screens + [old screen]
+  claim @house == old @house and @films == old @films and @showings == old @showings
+
+  @screens.push(screen)
+}
+
+pub fn Week.change_screen(edit self, index: Size, take screen: Screen) {
+  require index < @screens.size
+
+  claim @screens == (old @screens)[..index] + [old screen] + (old @screens)[index + 1..]
+  claim @house == old @house and @films == old @films and @showings == old @showings
+
+  @screens[index] = screen
+}
 
 pub fn Week.remove_screen(edit self, index: Size) {
   require index < @screens.size
 
-  // Every showing stays on the screen that it was on.
+  claim fails == (old @showings).any(showing => showing.screen == index)
+  claim if fails { self == old self }
+  claim if succeeds {
+    @screens == (old @screens)[..index] + (old @screens)[index + 1..]
+  }
+
+  claim @house == old @house and @films == old @films
+
+  // Every showing stays on the screen that it was on, and is otherwise the same.
   claim @showings.size == old @showings.size
   claim every i in 0..@showings.size {
     @screens[@showings[i].screen] == (old @screens)[(old @showings)[i].screen]
+      and @showings[i] == Showing { ..(old @showings)[i], screen: @showings[i].screen }
   }
 
   if @showings.any(showing => showing.screen == index) { fail Refusal.in_use }
@@ -100,17 +150,35 @@ pub fn Week.remove_screen(edit self, index: Size) {
   @showings = @showings.map(each => Showing { ..each, screen: after_removal(each.screen, index) })
 }
 
-pub fn Week.add_film(edit self, take film: Film) { @films.push(film) }
+pub fn Week.add_film(edit self, take film: Film) {
+  claim @films == old @films + [old film]
+  claim @house == old @house and @screens == old @screens and @showings == old @showings
 
-pub fn Week.change_film(edit self, index: Size, take film: Film) { @films[index] = film }
+  @films.push(film)
+}
+
+pub fn Week.change_film(edit self, index: Size, take film: Film) {
+  require index < @films.size
+
+  claim @films == (old @films)[..index] + [old film] + (old @films)[index + 1..]
+  claim @house == old @house and @screens == old @screens and @showings == old @showings
+
+  @films[index] = film
+}
 
 pub fn Week.remove_film(edit self, index: Size) {
   require index < @films.size
 
-  // Every showing is still of the film that it was of.
+  claim fails == (old @showings).any(showing => showing.film == index)
+  claim if fails { self == old self }
+  claim if succeeds { @films == (old @films)[..index] + (old @films)[index + 1..] }
+  claim @house == old @house and @screens == old @screens
+
+  // Every showing is still of the film that it was of, and is otherwise the same.
   claim @showings.size == old @showings.size
   claim every i in 0..@showings.size {
     @films[@showings[i].film] == (old @films)[(old @showings)[i].film]
+      and @showings[i] == Showing { ..(old @showings)[i], film: @showings[i].film }
   }
 
   if @showings.any(showing => showing.film == index) { fail Refusal.in_use }
@@ -128,6 +196,7 @@ pub fn Week.add_showing(edit self, showing: Showing) {
 
   claim fails == (old @showings).any(other => start_together(other, showing))
   claim @showings == if succeeds { old @showings + [showing] } else { old @showings }
+  claim same_cinema(self, old self)
 
   if @showings.any(other => start_together(other, showing)) { fail Refusal.start_taken }
   @showings.push(showing)
@@ -137,6 +206,13 @@ pub fn Week.change_showing(edit self, index: Size, showing: Showing) {
   require index < @showings.size
   require showing.film < @films.size and showing.screen < @screens.size
 
+  claim fails == any at in 0..old @showings.size {
+    at != index and start_together((old @showings)[at], showing)
+  }
+
+  claim if fails { self == old self }
+  claim if succeeds { is_replaced(old self, self, index, showing) }
+
   for at, other in @showings {
     if at != index and start_together(other, showing) { fail Refusal.start_taken }
   }
@@ -144,19 +220,39 @@ pub fn Week.change_showing(edit self, index: Size, showing: Showing) {
   @showings[index] = showing
 }
 
-pub fn Week.remove_showing(edit self, index: Size) { @showings.remove(index) }
+pub fn Week.remove_showing(edit self, index: Size) {
+  require index < @showings.size
+
+  claim is_removed(old self, self, index)
+
+  @showings.remove(index)
+}
 
 // Replaces one day's showings with copies of another's.
 pub fn Week.copy_day(edit self, from: Day, to: Day) {
+  claim is_copied(old self, self, from, to)
+
   copies = @showings.filter(each => each.day == from).map(each => Showing { ..each, day: to })
   @showings.retain(each => each.day != to)
-  for showing in copies {
+  spec kept = @showings
+  for done, showing in copies {
+    invariant @showings == kept + copies[..done]
+
     @add_showing(showing) catch _ { panic("no two of one day's showings start together") }
   }
 }
 
 // The positions of one screen's showings on one business day, earliest first.
 pub fn Week.lineup(self, day: Day, screen: Size) -> List<Size> {
+  claim every index in result { index < @showings.size }
+  claim every index, showing in @showings {
+    result.count_of(index) == if showing.day == day and showing.screen == screen { 1 } else { 0 }
+  }
+
+  claim every at in 1..result.size {
+    @showings[result[at - 1]].start <= @showings[result[at]].start
+  }
+
   var found = List<Size>()
   for index, showing in @showings {
     if showing.day == day and showing.screen == screen { found.push(index) }
