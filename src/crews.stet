@@ -52,7 +52,7 @@ pub fn assign(slots: [Slot], crews: Capacity) -> List<Cleaning> {
     }
 
     crew = free_at.find_min_by(minute => minute) else panic("there's a crew")
-    next = dirty.remove(most_urgent(dirty, slots, needed_at, free_at[crew]))
+    next = dirty.remove(next_for_crew(dirty, slots, needed_at, free_at[crew]))
     from = max(free_at[crew], slots[next].end)
     rota[next] = Cleaning { crew, from, until: from + slots[next].cleaning_minutes }
     free_at[crew] = rota[next].until
@@ -61,8 +61,34 @@ pub fn assign(slots: [Slot], crews: Capacity) -> List<Cleaning> {
   rota
 }
 
-// The position in `dirty` of the screen for a crew that's free at this minute. If no film is over
-// by then, the crew waits for the first to end.
+// The position in `dirty` of the screen for a crew that's free at this minute. It doesn't stand
+// waiting for one if it could do another in the meantime.
+fn next_for_crew(dirty: [Int], slots: [Slot], needed_at: [Int], free_at: Int) -> Size {
+  require not dirty.is_empty()
+
+  var chosen = most_urgent(dirty, slots, needed_at, free_at)
+  loop {
+    chosen =
+      fits_between(dirty, slots, needed_at, free_at, slots[dirty[chosen]].end) else return chosen
+  }
+}
+
+// The position of the screen that's needed soonest, of those that can be cleaned in this gap.
+fn fits_between(dirty: [Int], slots: [Slot], needed_at: [Int], from: Int, until: Int) -> Size? {
+  if until <= from { return none }
+  var best: Size? = none
+  for at, index in reverse dirty {
+    if slots[index].end >= until { break }
+    if max(from, slots[index].end) + slots[index].cleaning_minutes > until { continue }
+    if best is some(found) and needed_at[dirty[found]] <= needed_at[index] { continue }
+    best = at
+  }
+
+  best
+}
+
+// The position of the screen that matters most. If no film is over by the time that the crew is
+// free, it waits for the first to end.
 fn most_urgent(dirty: [Int], slots: [Slot], needed_at: [Int], free_at: Int) -> Size {
   require not dirty.is_empty()
 

@@ -1,6 +1,6 @@
 import ./calendar { clock_text }
-import ./helpers { Draft, cinema_with, drafted, showing }
-import ./week { Showing }
+import ./helpers { Cleanings, Draft, cinema_with, cleaned_in, drafted, showing }
+import ./week { Screen, Showing }
 
 // Each showing's crew, and when it starts to clean.
 fn rota_for(crews: Capacity, showings: [Showing]) -> List<Text> {
@@ -28,6 +28,39 @@ test "a crew holds off for a screen that can't wait, if the other can" {
   expect rota_for(1, showings + [showing(0, "14:39")])[..2] == ["0 at 13:55", "0 at 14:15"]
 }
 
+test "a crew that's holding off does a quick screen in the meantime" {
+  var week = cinema_with([
+    showing(0, "11:50"),
+    showing(0, "15:00"),
+    showing(1, "12:10"),
+    showing(1, "14:30"),
+    showing(2, "11:50"),
+    showing(2, "15:00"),
+  ])
+
+  // The crew is idle from 13:50 until the second screen empties at 14:10.
+  (minutes, starts) = each((5, "13:50"), (20, "13:50"), (21, "15:00"))
+  week.change_screen(0, Screen { name: "Macro", seats: 200, cleaning_minutes: 30 })
+  week.change_screen(2, Screen { name: "VIP", seats: 20, cleaning_minutes: minutes })
+  rota = assign(timeline.slots_of(week), 1)
+  expect [0, 2, 4].map(index => clock_text(rota[index].from)) == ["14:30", "14:10", starts]
+}
+
+test "if only one of two quick screens fits in the meantime, it's the one that's needed sooner" {
+  slots = [
+    Slot { screen: 0, start: 0, end: 100, cleaning_minutes: 30, people: 1 },
+    Slot { screen: 1, start: 0, end: 120, cleaning_minutes: 20, people: 1 },
+    Slot { screen: 2, start: 0, end: 100, cleaning_minutes: 10, people: 1 },
+    Slot { screen: 3, start: 0, end: 100, cleaning_minutes: 15, people: 1 },
+  ]
+
+  next = [(0, 170), (1, 140), (3, 175)].map(((screen, start)) => {
+    Slot { screen, start, end: 300, cleaning_minutes: 20, people: 1 }
+  })
+
+  expect assign(slots + next, 1)[..4].map(cleaning => cleaning.from) == [140, 120, 170, 100]
+}
+
 test "a crew is still busy with the night before when a business day opens" {
   expect rota_for(1, [showing(0, "05:50"), showing(1, "06:00", day: 1)])
     == ["0 at 07:50", "0 at 08:10"]
@@ -37,12 +70,13 @@ type FewCrews = Int where 1 <= it <= 3
 
 test "a screen waits only while every crew is busy, or will be before it could finish" (
   drafts: List<Draft>,
+  cleanings: Cleanings,
   crews: FewCrews,
 ) {
-  slots = timeline.slots_of(drafted(drafts))
+  slots = timeline.slots_of(cleaned_in(drafted(drafts), cleanings))
   rota = assign(slots, crews)
   for index, slot in slots {
-    for minute in slot.end..rota[index].from by 5 {
+    for minute in slot.end..rota[index].from {
       engaged =
         rota.filter(each => each.from < minute + slot.cleaning_minutes and minute < each.until)
       expect Set.of(engaged.map(each => each.crew)).size == crews
@@ -50,7 +84,11 @@ test "a screen waits only while every crew is busy, or will be before it could f
   }
 }
 
-test "the order of entry doesn't matter" (drafts: List<Draft>, crews: FewCrews) {
-  slots = timeline.slots_of(drafted(drafts))
+test "the order of entry doesn't matter" (
+  drafts: List<Draft>,
+  cleanings: Cleanings,
+  crews: FewCrews,
+) {
+  slots = timeline.slots_of(cleaned_in(drafted(drafts), cleanings))
   expect assign(slots.reversed(), crews).reversed() == assign(slots, crews)
 }

@@ -55,6 +55,19 @@ pub data Draft {
   percent_full: week.Percent,
 }
 
+type CleaningMinutes = Int where 1 <= it <= 60
+
+// How long each of the three screens takes to clean.
+pub data Cleanings { first: CleaningMinutes, second: CleaningMinutes, third: CleaningMinutes }
+
+pub fn cleaned_in(take week: Week, cleanings: Cleanings) -> Week {
+  for index, cleaning_minutes in [cleanings.first, cleanings.second, cleanings.third] {
+    week.change_screen(index, Screen { ..week.screens[index], cleaning_minutes })
+  }
+
+  week
+}
+
 // A week of the first dozen drafts, without any that start together with an earlier one.
 pub fn drafted(drafts: [Draft]) -> Week {
   var built = cinema()

@@ -1,4 +1,4 @@
-import ./helpers { Draft, at, cinema_with, drafted, showing }
+import ./helpers { Cleanings, Draft, at, cinema_with, cleaned_in, drafted, showing }
 import ./week { Week }
 
 fn suggested(week: Week, index: Size) -> Text {
@@ -78,10 +78,11 @@ fn clears_flags(week: Week, index: Size, start: Time) -> Bool {
 
 test "it matches trying every start in turn" (
   drafts: List<Draft>,
+  cleanings: Cleanings,
   choice: u8,
   has_two_crews: Bool,
 ) {
-  var week = drafted(drafts)
+  var week = cleaned_in(drafted(drafts), cleanings)
   if week.showings.is_empty() { return }
   week.house.crews = if has_two_crews { 2 } else { 1 }
   week.house.lobby_capacity = 200
