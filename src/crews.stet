@@ -25,10 +25,32 @@ pub spec fn is_sound(rota: [Cleaning], slots: [Slot], crews: Int) -> Bool {
     }
 }
 
+// At some point in `from..until`, the crew is cleaning after a showing other than this one.
+pub spec fn is_busy(rota: [Cleaning], crew: Int, apart_from: Int, from: Int, until: Int) -> Bool {
+  any j in 0..rota.size {
+    j != apart_from and rota[j].crew == crew and max(from, rota[j].from) < min(until, rota[j].until)
+  }
+}
+
+// No screen waits for its cleaning while any crew has a gap that's long enough to do it sooner.
+pub spec fn is_prompt(rota: [Cleaning], slots: [Slot], crews: Int) -> Bool {
+  rota.size == slots.size and every i in 0..slots.size {
+    every crew in 0..crews { has_no_gap(rota, crew, i, slots[i], rota[i].from) }
+  }
+}
+
+// The crew couldn't begin to clean after this showing before that minute, and do its other work.
+pub spec fn has_no_gap(rota: [Cleaning], crew: Int, index: Int, slot: Slot, before: Int) -> Bool {
+  every minute in slot.end..before {
+    is_busy(rota, crew, index, minute, minute + slot.cleaning_minutes)
+  }
+}
+
 // Returns a cleaning for each slot, in the same order. The crew that has been free the longest goes
 // next, and takes the dirty screen that's needed soonest.
 pub fn assign(slots: [Slot], crews: Capacity) -> List<Cleaning> {
   claim is_sound(result, slots, crews)
+  claim is_prompt(result, slots, crews)
 
   needed_at = next_starts(slots)
   var rota = List.filled(slots.size, Cleaning { crew: 0, from: 0, until: 0 })
@@ -51,6 +73,21 @@ pub fn assign(slots: [Slot], crews: Capacity) -> List<Cleaning> {
       }
     }
 
+    invariant ends_first_last(dirty, slots)
+    invariant dirty.all_distinct(i => i)
+    invariant every i in dirty { rota[i].from == rota[i].until }
+
+    // If there are more crews than showings, there's always one that hasn't begun.
+    invariant free_at.size == crews or free_at.count(each => each == Int.min_value()) >= dirty.size
+
+    invariant every i in dirty {
+      every each in 0..free_at.size { has_no_gap(rota, each, i, slots[i], free_at[each]) }
+    }
+
+    invariant every i in 0..slots.size {
+      dirty.has(i) or every each in 0..crews { has_no_gap(rota, each, i, slots[i], rota[i].from) }
+    }
+
     crew = free_at.find_min_by(minute => minute) else panic("there's a crew")
     next = dirty.remove(next_for_crew(dirty, slots, needed_at, free_at[crew]))
     from = max(free_at[crew], slots[next].end)
@@ -61,10 +98,25 @@ pub fn assign(slots: [Slot], crews: Capacity) -> List<Cleaning> {
   rota
 }
 
+spec fn ends_first_last(dirty: [Int], slots: [Slot]) -> Bool {
+  (every index in dirty { 0 <= index < slots.size }) and every a in 0..dirty.size {
+    every b in a..dirty.size { slots[dirty[b]].end <= slots[dirty[a]].end }
+  }
+}
+
+spec fn fits(slot: Slot, from: Int, until: Int) -> Bool {
+  max(from, slot.end) + slot.cleaning_minutes <= until
+}
+
 // The position in `dirty` of the screen for a crew that's free at this minute. It doesn't stand
 // waiting for one if it could do another in the meantime.
 fn next_for_crew(dirty: [Int], slots: [Slot], needed_at: [Int], free_at: Int) -> Size {
   require not dirty.is_empty()
+
+  proved require ends_first_last(dirty, slots)
+
+  claim result < dirty.size
+  claim every index in dirty { not fits(slots[index], free_at, slots[dirty[result]].end) }
 
   var chosen = most_urgent(dirty, slots, needed_at, free_at)
   loop {
@@ -75,6 +127,11 @@ fn next_for_crew(dirty: [Int], slots: [Slot], needed_at: [Int], free_at: Int) ->
 
 // The position of the screen that's needed soonest, of those that can be cleaned in this gap.
 fn fits_between(dirty: [Int], slots: [Slot], needed_at: [Int], from: Int, until: Int) -> Size? {
+  proved require ends_first_last(dirty, slots)
+
+  claim if result is some(at) { at < dirty.size and fits(slots[dirty[at]], from, until) }
+  claim (result is none) == every index in dirty { not fits(slots[index], from, until) }
+
   if until <= from { return none }
   var best: Size? = none
   for at, index in reverse dirty {
