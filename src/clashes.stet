@@ -31,6 +31,15 @@ pub fn clash_of(slots: [Slot], rota: [Cleaning], index: Size) -> Clash? {
   require rota.size == slots.size and index < slots.size
 
   claim (result is none) == every other in 0..slots.size { stay_apart(slots, rota, index, other) }
+  claim if result is some(clash) {
+    clash.other < slots.size
+      and not stay_apart(slots, rota, index, clash.other)
+      and clash.cause == cause_of(slots[index], slots[clash.other])
+      and every other in 0..slots.size {
+        stay_apart(slots, rota, index, other)
+          or Int(cause_of(slots[index], slots[other])) <= Int(clash.cause)
+      }
+  }
 
   var worst: Clash? = none
   for other in 0..slots.size {
@@ -44,6 +53,12 @@ pub fn clash_of(slots: [Slot], rota: [Cleaning], index: Size) -> Clash? {
 }
 
 fn cause_of(a: Slot, b: Slot) -> Cause {
+  claim (result == :still_playing) == (max(a.start, b.start) < min(a.end, b.end))
+
+  // The crews are blamed just when there's time to clean.
+  claim (result == :no_free_crew)
+    == (a.end + a.cleaning_minutes <= b.start or b.end + b.cleaning_minutes <= a.start)
+
   (earlier, later) = if a.start <= b.start { (a, b) } else { (b, a) }
   if later.start < earlier.end { return :still_playing }
   if later.start < earlier.end + earlier.cleaning_minutes { return :no_time_to_clean }

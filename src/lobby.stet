@@ -35,5 +35,14 @@ pub fn peak(slots: [Slot], arrival_minutes: Length, from: Int, until: Int) -> In
 pub fn crowd_at(slots: [Slot], arrival_minutes: Length, index: Size) -> Int {
   require index < slots.size
 
+  spec start = slots[index].start
+  claim every minute in start - arrival_minutes..start {
+    slots[index].people <= headcount(slots, arrival_minutes, minute) <= result
+  }
+
+  claim any minute in start - arrival_minutes..start {
+    headcount(slots, arrival_minutes, minute) == result
+  }
+
   peak(slots, arrival_minutes, slots[index].start - arrival_minutes, slots[index].start)
 }

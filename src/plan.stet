@@ -25,7 +25,22 @@ pub fn Plan.new(take week: Week) -> Plan {
 // What's wrong with a showing. `crowd` is the most people in the lobby, if that's too many.
 pub data Flags { clash: Clash?, crowd: Int? }
 
-pub fn Flags.is_clear(self) -> Bool { @clash is none and @crowd is none }
+pub fn Flags.is_clear(self) -> Bool {
+  claim result == (@clash is none and @crowd is none)
+
+  @clash is none and @crowd is none
+}
+
+// Whenever a crew might begin to clean after the first and be done by the second, it has other
+// work.
+spec fn no_crew_has_time(plan: Plan, first: Int, second: Int) -> Bool {
+  needs = plan.slots[first].cleaning_minutes
+  every crew in 0..plan.week.house.crews {
+    every minute in plan.slots[first].end..=plan.slots[second].start - needs {
+      crews.is_busy(plan.rota, crew, first, minute, minute + needs)
+    }
+  }
+}
 
 pub fn Plan.flags(self, index: Size) -> Flags {
   require index < @slots.size
@@ -33,6 +48,17 @@ pub fn Plan.flags(self, index: Size) -> Flags {
   spec house = @week.house
   claim (result.clash is none)
     == every other in 0..@slots.size { stay_apart(@slots, @rota, index, other) }
+
+  claim result.clash == clashes.clash_of(@slots, @rota, index)
+
+  // A manager is never sent to mend a clash that an idle crew could have prevented.
+  claim if result.clash is some(clash) {
+    no_crew_has_time(self, index, clash.other) and no_crew_has_time(self, clash.other, index)
+  }
+
+  claim if result.crowd is some(people) {
+    people == lobby.crowd_at(@slots, house.arrival_minutes, index)
+  }
 
   claim (result.crowd is none)
     == every minute in @slots[index].start - house.arrival_minutes..@slots[index].start {
