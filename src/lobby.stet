@@ -46,3 +46,27 @@ pub fn crowd_at(slots: [Slot], arrival_minutes: Length, index: Size) -> Int {
 
   peak(slots, arrival_minutes, slots[index].start - arrival_minutes, slots[index].start)
 }
+
+pub proof fn wait_together(slots: [Slot], arrival_minutes: Int, minute: Int, a: Size, b: Size) {
+  require a < slots.size and b < slots.size and a != b
+
+  claim if is_waiting(slots[a], arrival_minutes, minute)
+      and is_waiting(slots[b], arrival_minutes, minute) {
+    headcount(slots, arrival_minutes, minute) >= slots[a].people + slots[b].people
+  }
+}
+
+// Moving one showing adds nobody to the lobby, except while its own audience waits.
+pub proof fn one_moves(
+  before: [Slot],
+  after: [Slot],
+  arrival_minutes: Int,
+  minute: Int,
+  index: Size,
+) {
+  require index < before.size and after.size == before.size
+  require every i in 0..before.size { i == index or after[i] == before[i] }
+
+  claim is_waiting(after[index], arrival_minutes, minute)
+    or headcount(after, arrival_minutes, minute) <= headcount(before, arrival_minutes, minute)
+}

@@ -5,7 +5,7 @@ import ./crews { Cleaning }
 import ./lobby
 import ./plan { Plan }
 import ./timeline { Slot, describes }
-import ./week { House, Showing }
+import ./week { House, Showing, is_moved }
 
 // Listings go by five minutes.
 pub const step_minutes = 5
@@ -25,6 +25,16 @@ pub fn advice(plan: Plan, index: Size) -> Advice? {
   claim if result is some(:move_to(start)) { nearest_start(plan, index) == some(start) }
   claim if result is some(:no_workable_start) { nearest_start(plan, index) is none }
   claim if plan.flags(index).clash is not none { result is some(:move_to(_) | :no_workable_start) }
+  claim (result is none) == (plan.flags(index).clash is none and plan.flags(index).crowd is none)
+
+  // Taking a suggestion always changes something.
+  claim if result is some(:move_to(start)) { start != plan.week.showings[index].start }
+
+  // "No other start would help" is for an audience that overfills the lobby with nobody else there.
+  claim (result is some(:audience_too_large))
+    == (plan.flags(index).clash is none
+      and plan.slots[index].people > plan.week.house.lobby_capacity
+      and has_room_in_lobby(plan.week.house, plan.slots, index))
 
   flags = plan.flags(index)
   if flags.is_clear() { return none }
@@ -39,10 +49,21 @@ pub fn nearest_start(plan: Plan, index: Size) -> Time? {
 
   spec house = plan.week.house
   spec now = plan.week.showings[index].start
-  claim if result is some(start) { may_be_offered(house, start) and works(plan, index, start) }
+  claim if result is some(start) {
+    may_be_offered(house, start)
+      and works(plan, index, start) returns _
+      and works(plan, index, start)
+  }
+
   claim every other: Time {
     if may_be_offered(house, other) and works(plan, index, other) {
       result is some(start) and (start - now).abs() <= (other - now).abs()
+    }
+  }
+
+  claim every other: Time {
+    if result is some(start) and other > start and other - now == now - start {
+      not (may_be_offered(house, other) and works(plan, index, other))
     }
   }
 
@@ -170,20 +191,20 @@ fn in_the_way(slots: [Slot], index: Size) -> Size? {
   none
 }
 
+// Wherever such an audience is moved to, it's flagged, and the crowd that it's in is no smaller.
+pub proof fn no_other_start_helps(before: Plan, after: Plan, index: Size, start: Time) {
+  require index < before.slots.size and advice(before, index) is some(:audience_too_large)
+  require is_moved(before.week, after.week, index, start)
+
+  claim before.flags(index).crowd is some(now)
+    and after.flags(index).crowd is some(then)
+    and then >= now
+}
+
 // What a manager sees after taking a suggestion, in the plan that's worked out afresh.
 pub proof fn taking_it_is_safe(before: Plan, after: Plan, index: Size, start: Time) {
   require index < before.slots.size and nearest_start(before, index) == some(start)
-  require after.week.house == before.week.house
-  require after.week.films == before.week.films and after.week.screens == before.week.screens
-  require after.slots.size == before.slots.size
-  require every i in 0..before.slots.size {
-    after.week.showings[i]
-      == if i == index {
-        Showing { ..before.week.showings[i], start }
-      } else {
-        before.week.showings[i]
-      }
-  }
+  require is_moved(before.week, after.week, index, start)
 
   spec slots = after.slots
   spec house = after.week.house
@@ -201,7 +222,41 @@ pub proof fn taking_it_is_safe(before: Plan, after: Plan, index: Size, start: Ti
   claim adds_no_clash(before, slots, after.rota, index)
   claim has_room_in_lobby(house, slots, index)
 
-  prove slots == moved(before, index, start)
+  slots_after_move(before, after, index, start)
+}
+
+// Nor does it put a flag on any showing that had none, whether for a clash or for the lobby.
+pub proof fn taking_it_flags_no_other(
+  before: Plan,
+  after: Plan,
+  index: Size,
+  start: Time,
+  other: Size,
+) {
+  require index < before.slots.size and nearest_start(before, index) == some(start)
+  require is_moved(before.week, after.week, index, start)
+  require other < before.slots.size and other != index
+
+  claim if before.flags(other).clash is none { after.flags(other).clash is none }
+  claim if before.flags(other).crowd is none { after.flags(other).crowd is none }
+
+  taking_it_is_safe(before, after, index, start)
+  slots_after_move(before, after, index, start)
+  spec arrival = before.week.house.arrival_minutes
+  prove every minute in after.slots[other].start - arrival..after.slots[other].start {
+    lobby.headcount(after.slots, arrival, minute)
+      <= max(before.week.house.lobby_capacity, lobby.headcount(before.slots, arrival, minute))
+  } by {
+    lobby.wait_together(after.slots, arrival, minute, index, other)
+    lobby.one_moves(before.slots, after.slots, arrival, minute, index)
+  }
+}
+
+// The slots that a start is tried on are the ones that the week gets if the showing is moved there.
+proof fn slots_after_move(before: Plan, after: Plan, index: Size, start: Time) {
+  require index < before.slots.size and is_moved(before.week, after.week, index, start)
+
+  claim after.slots == moved(before, index, start)
 }
 
 spec fn cleaned_between(plan: Plan, first: Int, second: Int) -> Bool {

@@ -96,3 +96,14 @@ test "it matches trying every start in turn" (
   expected = starts.min_by(start => ((start - week.showings[index].start).abs(), -start))
   expect nearest_start(Plan.new(week), index) == expected
 }
+
+test "a crowd alone is given a start, unless the audience is too large by itself" {
+  var week = cinema_with([showing(0, "18:00"), showing(1, "18:05"), showing(2, "21:00")])
+  week.house.lobby_capacity = each(100, 199)
+  expect [0, 1, 2].map(index => advice(Plan.new(week), index))
+    == [:move_to(at("17:45")), :move_to(at("18:20")), none]
+
+  week.house.lobby_capacity = 99
+  expect [0, 1, 2].map(index => advice(Plan.new(week), index))
+    == [:move_to(at("17:45")), :move_to(at("18:20")), :audience_too_large]
+}

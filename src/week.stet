@@ -91,11 +91,16 @@ pub spec fn same_cinema(a: Week, b: Week) -> Bool {
   a.house == b.house and a.screens == b.screens and a.films == b.films
 }
 
-// The next three say all that a change to the showings does. Other modules' proofs start from them.
+// The next four say all that a change to the showings does. Other modules' proofs start from them.
 pub spec fn is_replaced(before: Week, after: Week, index: Size, showing: Showing) -> Bool {
   same_cinema(before, after)
     and index < before.showings.size
     and after.showings == before.showings[..index] + [showing] + before.showings[index + 1..]
+}
+
+pub spec fn is_moved(before: Week, after: Week, index: Size, start: Time) -> Bool {
+  index < before.showings.size
+    and is_replaced(before, after, index, Showing { ..before.showings[index], start })
 }
 
 pub spec fn is_removed(before: Week, after: Week, index: Size) -> Bool {
