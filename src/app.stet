@@ -4,7 +4,7 @@ import ./entry { Subject }
 import ./form { Form, Label }
 import ./plan { Plan }
 import ./suggest { Advice, step_minutes }
-import ./week { Showing, Week }
+import ./week { Showing, Week, is_moved, is_removed }
 
 const usual_percent_full = 50
 
@@ -45,31 +45,58 @@ pub type App {
   // How things were before each change, for undo.
   past: List<(Frozen<Week>, Place)> = [],
 }
+  // Neither is ever out of date.
+  claim @flagged == @plan.flagged() and @advice == advice_at(@plan, @place)
 
 pub fn App.new(first_date: Thursday, take week: Week) -> App {
-  plan = Plan.new(week)
-  var app = App { first_date, flagged: Frozen.of(plan.flagged()), plan: Frozen.of(plan) }
-  app.go_to(Place {})
-  app
+  claim result.plan.week == old week
+
+  plan = Frozen.of(Plan.new(week))
+  App { first_date, flagged: Frozen.of(plan.flagged()), advice: advice_at(plan, Place {}), plan }
 }
 
-// Goes to the place that's nearest to this one.
-pub fn App.go_to(edit self, place: Place) {
-  screen = nearest(place.screen, @plan.week.screens.size)
-  @place = Place {
+// The place in this week that's nearest to that one.
+fn nearest_place(week: Week, place: Place) -> Place {
+  screen = nearest(place.screen, week.screens.size)
+  Place {
     ..place,
     screen,
-    column: nearest(place.column, @plan.week.lineup(place.day, screen).size),
-    film: nearest(place.film, @plan.week.films.size),
+    column: nearest(place.column, week.lineup(place.day, screen).size),
+    film: nearest(place.film, week.films.size),
+  }
+}
+
+fn showing_at(week: Week, place: Place) -> Size? {
+  claim if result is some(index) {
+    index < week.showings.size
+      and week.showings[index].day == place.day
+      and week.showings[index].screen == place.screen
   }
 
-  @advice = none
-  if @place.tab == :grid and @selected_showing() is some(index) {
-    @advice = suggest.advice(@plan, index)
+  week.lineup(place.day, place.screen).get(place.column)
+}
+
+fn advice_at(plan: Plan, place: Place) -> Advice? {
+  claim if place.tab == :grid and showing_at(plan.week, place) is some(index) {
+    result == suggest.advice(plan, index)
+  } else {
+    result is none
   }
+
+  if place.tab != :grid { return none }
+  suggest.advice(plan, try showing_at(plan.week, place))
+}
+
+pub fn App.go_to(edit self, place: Place) {
+  claim @plan == old @plan and @past == old @past
+
+  @place = nearest_place(@plan.week, place)
+  @advice = advice_at(@plan, @place)
 }
 
 fn App.go_to_showing(edit self, index: Size) {
+  claim @plan == old @plan and @past == old @past
+
   showing = @plan.week.showings[index]
   column =
     @plan.week.lineup(showing.day, showing.screen).find(index) else panic("it's in its own lineup")
@@ -86,9 +113,7 @@ pub fn App.move_cursor(edit self, across: Int, down: Int) {
   })
 }
 
-pub fn App.selected_showing(self) -> Size? {
-  @plan.week.lineup(@place.day, @place.screen).get(@place.column)
-}
+pub fn App.selected_showing(self) -> Size? { showing_at(@plan.week, @place) }
 
 // Goes forward or back by a day, and round from one end of the week to the other.
 pub fn App.turn_day(edit self, step: Int) {
@@ -96,15 +121,20 @@ pub fn App.turn_day(edit self, step: Int) {
 }
 
 fn App.change_to(edit self, take week: Week) {
+  claim @plan.week == old week
+
   if week == @plan.week { return }
   @past.push((Frozen.of(@plan.week), @place))
   @restore(week, @place)
 }
 
 fn App.restore(edit self, take week: Week, place: Place) {
+  claim @plan.week == old week and @past == old @past
+
   @plan = Frozen.of(Plan.new(week))
   @flagged = Frozen.of(@plan.flagged())
-  @go_to(place)
+  @place = nearest_place(@plan.week, place)
+  @advice = advice_at(@plan, @place)
 }
 
 pub fn App.undo(edit self) {
@@ -166,6 +196,10 @@ fn App.selection(self) -> Subject? {
 pub fn App.edit_selection(edit self) { @open(@selection() else return @add()) }
 
 pub fn App.delete_selection(edit self) {
+  claim if (old @place).tab == :grid and (old self).selected_showing() is some(index) {
+    is_removed(old @plan.week, @plan.week, index)
+  }
+
   var week = copy @plan.week
   {
     match @selection() {
@@ -192,6 +226,11 @@ pub fn App.nudge(edit self, steps: Int) {
 }
 
 fn App.reschedule(edit self, index: Size, start: Time) {
+  require index < @plan.week.showings.size
+
+  claim fails == (old @plan.week).is_taken(index, start)
+  claim if succeeds { is_moved(old @plan.week, @plan.week, index, start) }
+
   var week = copy @plan.week
   week.change_showing(index, Showing { ..week.showings[index], start })
   @change_to(week)
@@ -199,10 +238,26 @@ fn App.reschedule(edit self, index: Size, start: Time) {
 }
 
 pub fn App.take_suggestion(edit self) {
+  // It moves the selected showing to the start that was shown, and nothing else, and that's safe.
+  claim if old @advice is some(:move_to(start)) {
+    (old self).selected_showing() is some(index)
+      and is_moved(old @plan.week, @plan.week, index, start)
+      and suggest.is_safe_move(old @plan, @plan, index)
+  } else {
+    @plan == old @plan
+  }
+
   (some(index), some(:move_to(start))) = (@selected_showing(), @advice)
     else return @say("There's no suggestion here. Press n for the next flag.")
 
-  @reschedule(index, start) catch _ { panic("nothing else starts at a workable start") }
+  spec before = @plan
+  proof suggest.it_is_not_taken(before, index, start)
+  @reschedule(index, start) catch _ {
+    prove false  // The panic can't be reached.
+    panic("nothing else starts at a workable start")
+  }
+
+  proof suggest.taking_it_is_safe(before, @plan, index, start)
   @say("Moved to {calendar.clock_text(start)}. Press n for the next flag, or u to undo.")
 }
 

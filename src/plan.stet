@@ -25,11 +25,7 @@ pub fn Plan.new(take week: Week) -> Plan {
 // What's wrong with a showing. `crowd` is the most people in the lobby, if that's too many.
 pub data Flags { clash: Clash?, crowd: Int? }
 
-pub fn Flags.is_clear(self) -> Bool {
-  claim result == (@clash is none and @crowd is none)
-
-  @clash is none and @crowd is none
-}
+pub fn Flags.is_clear(self) -> Bool { @clash is none and @crowd is none }
 
 // Whenever a crew might begin to clean after the first and be done by the second, it has other
 // work.

@@ -201,26 +201,35 @@ pub proof fn no_other_start_helps(before: Plan, after: Plan, index: Size, start:
     and then >= now
 }
 
-// What a manager sees after taking a suggestion, in the plan that's worked out afresh.
+// The week never refuses a suggested start.
+pub proof fn it_is_not_taken(plan: Plan, index: Size, start: Time) {
+  require index < plan.slots.size and nearest_start(plan, index) == some(start)
+
+  claim not plan.week.is_taken(index, start)
+}
+
+// What a manager needs of the plan that's worked out afresh, once one showing has moved.
+pub spec fn is_safe_move(before: Plan, after: Plan, index: Size) -> Bool {
+  slots = after.slots
+  index < slots.size
+    and before.slots.size == slots.size
+    // Between this showing and any other on its screen, the first ends and then a crew cleans.
+    and (every other in 0..slots.size {
+      if other != index and slots[other].screen == slots[index].screen {
+        cleaned_between(after, other, index) or cleaned_between(after, index, other)
+      }
+    })
+    // That crew isn't wanted anywhere else at the time.
+    and crews.is_sound(after.rota, slots, after.week.house.crews)
+    and adds_no_clash(before, slots, after.rota, index)
+    and has_room_in_lobby(after.week.house, slots, index)
+}
+
 pub proof fn taking_it_is_safe(before: Plan, after: Plan, index: Size, start: Time) {
   require index < before.slots.size and nearest_start(before, index) == some(start)
   require is_moved(before.week, after.week, index, start)
 
-  spec slots = after.slots
-  spec house = after.week.house
-
-  // Between this showing and any other on its screen, the first ends and then a crew cleans.
-  claim every other in 0..slots.size {
-    if other != index and slots[other].screen == slots[index].screen {
-      cleaned_between(after, other, index) or cleaned_between(after, index, other)
-    }
-  }
-
-  // That crew isn't wanted anywhere else at the time.
-  claim crews.is_sound(after.rota, slots, house.crews)
-
-  claim adds_no_clash(before, slots, after.rota, index)
-  claim has_room_in_lobby(house, slots, index)
+  claim is_safe_move(before, after, index)
 
   slots_after_move(before, after, index, start)
 }

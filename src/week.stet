@@ -75,6 +75,13 @@ pub fn start_together(a: Showing, b: Showing) -> Bool {
   (a.screen, a.day, a.start) == (b.screen, b.day, b.start)
 }
 
+// Another showing on this one's screen and day has that start.
+pub spec fn Week.is_taken(self, index: Size, start: Time) -> Bool {
+  index < @showings.size and any at in 0..@showings.size {
+    at != index and start_together(@showings[at], Showing { ..@showings[index], start })
+  }
+}
+
 pub fn Week.new() -> Week { Week {} }
 
 // The start of a later week, with the same house, screens and films, and nothing promised or shown.
