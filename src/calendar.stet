@@ -47,6 +47,14 @@ pub fn parse_time(text: Str) -> Time? {
 
 // What a clock shows this many minutes after a midnight.
 pub fn clock_text(minutes: Int) -> Text {
+  claim every hour in 0..24 {
+    every minute in 0..60 {
+      if (minutes - hour * 60 - minute) % (24 * 60) == 0 {
+        result == "{hour.zero_pad(2)}:{minute.zero_pad(2)}"
+      }
+    }
+  }
+
   of_day = minutes.floor_mod(minutes_per_day)
   "{(of_day / 60).zero_pad(2)}:{(of_day % 60).zero_pad(2)}"
 }
@@ -57,18 +65,39 @@ pub fn minute_of_week(day: Day, start: Time) -> Int { day * minutes_per_day + st
 // The first date of a week. The years leave room for the week's other dates.
 pub type Thursday = Date where it.weekday() == 4 and 1 <= it.year <= 9998
 
+pub spec fn days_between(earlier: Date, later: Date) -> Int {
+  time.epoch_day(later) - time.epoch_day(earlier)
+}
+
 // The start of the week that this business day is in.
 pub fn week_of(date: Date) -> Thursday? {
+  claim if result is some(first) { 0 <= days_between(first, date) < 7 }
+  claim if 2 <= date.year <= 9998 { result is not none }
+
   Thursday.of(try date.plus_days(-(date.weekday() - 4).floor_mod(days_per_week)))
 }
 
 // The date of a minute of the week, on the ordinary calendar.
 pub fn calendar_date(first: Thursday, minute: Int) -> Date {
+  require 0 <= minute <= minute_of_week(days_per_week - 1, day_closes)
+
+  claim never panics
+  claim 0 <= minute - days_between(first, result) * 24 * 60 < 24 * 60
+
   first.plus_days(minute / minutes_per_day) else panic("a week isn't at the calendar's end")
 }
 
 pub fn business_date(first: Thursday, day: Day) -> Date {
+  claim days_between(first, result) == day
+
   calendar_date(first, minute_of_week(day, day_opens))
+}
+
+// The date on which a showing starts. After midnight, that's the day after its business day.
+pub fn start_date(first: Thursday, day: Day, start: Time) -> Date {
+  claim days_between(business_date(first, day), result) == if start >= 24 * 60 { 1 } else { 0 }
+
+  calendar_date(first, minute_of_week(day, start))
 }
 
 const weekday_names = ["Mon", "Tue", "Wed", "Thu", "Fri", "Sat", "Sun"]

@@ -1,5 +1,5 @@
 // Says in words what the plan holds for a showing.
-import ./calendar { Thursday, clock_text }
+import ./calendar { Day, Thursday, Time, clock_text, short_date }
 import ./clashes { Clash }
 import ./plan { Plan }
 import ./suggest { Advice }
@@ -8,16 +8,24 @@ pub fn span(from: Int, until: Int) -> Text { "{clock_text(from)}-{clock_text(unt
 
 // Such as "Sala 1, Thu 14 00:30 (early Fri 15): Río Bravo, DOB".
 pub fn headline(plan: Plan, first_date: Thursday, index: Size) -> Text {
+  require index < plan.slots.size
+
   showing = plan.week.showings[index]
-  day = calendar.short_date(calendar.business_date(first_date, showing.day))
-  var when = "{day} {clock_text(showing.start)}"
-  if calendar.is_after_midnight(showing.start) {
-    date = calendar.calendar_date(first_date, plan.slots[index].start)
-    when.add(" (early {calendar.short_date(date)})")
+  film = plan.week.films[showing.film]
+  when = day_and_time(first_date, showing.day, showing.start)
+  "{plan.week.screens[showing.screen].name}, {when}: {film.title}, {showing.version.code}"
+}
+
+fn day_and_time(first_date: Thursday, day: Day, start: Time) -> Text {
+  spec business = calendar.business_date(first_date, day)
+  claim if start < 24 * 60 { result == "{short_date(business)} {clock_text(start)}" }
+  claim if start >= 24 * 60 and business.plus_days(1) is some(next) {
+    result == "{short_date(business)} {clock_text(start)} (early {short_date(next)})"
   }
 
-  film = plan.week.films[showing.film]
-  "{plan.week.screens[showing.screen].name}, {when}: {film.title}, {showing.version.code}"
+  when = "{short_date(calendar.business_date(first_date, day))} {clock_text(start)}"
+  if not calendar.is_after_midnight(start) { return when }
+  "{when} (early {short_date(calendar.start_date(first_date, day, start))})"
 }
 
 pub fn timings(plan: Plan, index: Size) -> Text {
