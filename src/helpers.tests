@@ -68,6 +68,28 @@ pub fn cleaned_in(take week: Week, cleanings: Cleanings) -> Week {
   week
 }
 
+type FilmNumber = Int where 0 <= it < 2
+
+// A generated showing on any day, at any time, and in any version.
+pub data Booking { film: FilmNumber, version: Version, screen: ScreenNumber, day: Day, start: Time }
+
+pub fn booked(bookings: [Booking]) -> Week {
+  var built = cinema()
+  for each in bookings.first_items(30) {
+    Booking { film, version, screen, day, start } = each
+    built.add_showing(Showing {
+      film,
+      version,
+      screen,
+      day,
+      start,
+      percent_full: 50,
+    }) catch :start_taken {}
+  }
+
+  built
+}
+
 // A week of the first dozen drafts, without any that start together with an earlier one.
 pub fn drafted(drafts: [Draft]) -> Week {
   var built = cinema()

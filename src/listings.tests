@@ -1,4 +1,4 @@
-import ./helpers { Draft, cinema_with, drafted, first_date, showing }
+import ./helpers { Booking, Draft, booked, cinema_with, drafted, first_date, showing }
 import ./week { Film }
 
 fn late_week() -> Week {
@@ -48,4 +48,65 @@ test "every showing is listed once" (drafts: List<Draft>) {
   week = drafted(drafts)
   expect as_csv(Plan.new(week), first_date).lines().size == week.showings.size + 1
   expect as_page(week, first_date).count(":") == week.showings.size
+}
+
+fn hours_and_minutes(minutes: Int) -> Text {
+  "{(minutes / 60 % 24).zero_pad(2)}:{(minutes % 60).zero_pad(2)}"
+}
+
+// Each week's dates are written out, with the morning after it. One has a new year, and the other a
+// leap day.
+const dated_weeks = [
+  "2026-12-31 2027-01-01 2027-01-02 2027-01-03 2027-01-04 2027-01-05 2027-01-06 2027-01-07",
+  "2028-02-24 2028-02-25 2028-02-26 2028-02-27 2028-02-28 2028-02-29 2028-03-01 2028-03-02",
+]
+
+test "the CSV has exactly the week's showings, in order" (bookings: List<Booking>) {
+  week = booked(bookings)
+  dates = dated_weeks[each(0, 1)].words().list()
+  expected = week.showings.sorted_by(each => (each.day, each.start, each.screen)).map(each => {
+    (title, minutes) = [("Río Bravo", 120), ("La Niña", 105)][each.film]
+    days = "{dates[each.day]},{dates[each.day + each.start / (24 * 60)]}"
+    times = "{hours_and_minutes(each.start)},{hours_and_minutes(each.start + minutes)}"
+    "{days},{times},Sala {each.screen + 1},{title},{each.version.code}"
+  })
+
+  first = Date.parse(dates[0]) else panic("that's a date")
+  expect as_csv(Plan.new(week), first).lines()[1..].map(line => "{line}") == expected
+}
+
+const leap_headings = [
+  "Jueves 24 de febrero de 2028",
+  "Viernes 25 de febrero de 2028",
+  "Sábado 26 de febrero de 2028",
+  "Domingo 27 de febrero de 2028",
+  "Lunes 28 de febrero de 2028",
+  "Martes 29 de febrero de 2028",
+  "Miércoles 1 de marzo de 2028",
+]
+
+test "a reader of the page finds each showing under its business day, and no other" (
+  bookings: List<Booking>,
+) {
+  week = booked(bookings)
+  page = as_page(week, Date { year: 2028, month: 2, day: 24 })
+  var found = List<Text>(), heading = ""
+  for line in page.lines() {
+    cells = line.split_text("  ").map(cell => "{cell.trim()}").filter(cell => not cell.is_empty())
+    if cells.size < 4 {
+      heading = line
+      continue
+    }
+
+    for start in cells[3..] { found.push("{heading}: {cells[..3].join(", ")}, {start}") }
+  }
+
+  expected = week.showings.map(each => {
+    what = "{week.films[each.film].title}, {each.version.code}, Sala {each.screen + 1}"
+    mark = if each.start >= 24 * 60 { "*" } else { "" }
+    "{leap_headings[each.day]}: {what}, {hours_and_minutes(each.start)}{mark}"
+  })
+
+  expect found.sorted() == expected.sorted()
+  expect page.contains("* Después de medianoche") == expected.any(entry => entry.ends_with("*"))
 }
