@@ -77,6 +77,18 @@ pub fn week_of(date: Date) -> Thursday? {
   Thursday.of(try date.plus_days(-(date.weekday() - 4).floor_mod(days_per_week)))
 }
 
+// The next week to open, when the clock shows this hour on this date. Until 06:00 on a Thursday
+// it's still Wednesday's business day, so that's the week that opens the same morning.
+pub fn coming_week(date: Date, hour: Int) -> Thursday? {
+  require 0 <= hour < 24
+
+  claim if result is some(first) { 0 < days_between(date, first) * 24 + 6 - hour <= 7 * 24 }
+  claim if 2 <= date.year <= 9997 { result is not none }
+
+  today = if hour * 60 < day_opens { try date.plus_days(-1) } else { date }
+  week_of(try today.plus_days(days_per_week))
+}
+
 // The date of a minute of the week, on the ordinary calendar.
 pub fn calendar_date(first: Thursday, minute: Int) -> Date {
   require 0 <= minute <= minute_of_week(days_per_week - 1, day_closes)

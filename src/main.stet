@@ -78,16 +78,18 @@ fn run_on_screen(path: Path, edit state: State) -> ui.Ending {
 }
 
 fn chosen_week(options: Options) -> Thursday {
-  date = options.week else a_week_from_today()
+  date = options.week else return coming_week()
   calendar.week_of(date) else fail Failure { message: "{date} is too near the calendar's end" }
 }
 
-fn a_week_from_today() -> Date {
+fn coming_week() -> Thursday {
   here = zone.local(system.time_zone()) catch e {
     fail Failure { message: "can't tell today's date, so give --week: {e}" }
   }
 
-  here.to_local(Clock.now() + 7 * 24h).date
+  now = here.to_local(Clock.now())
+  calendar.coming_week(now.date, now.time.hour)
+    else fail Failure { message: "{now.date} is too near the calendar's end" }
 }
 
 // Two copies would save over each other's changes.

@@ -63,6 +63,16 @@ test "with no date, it opens the week that starts next Thursday" with scenarios 
   })
 }
 
+test "in the small hours of Thursday, the coming week is the one that starts that morning"
+    with scenarios {
+  with_saved_week(cinema(), () => {
+    (minutes, first_day) = each((-1, "4"), (0, "4"), (359, "4"), (360, "11"))
+    thursday = Date { year: 2027, month: 3, day: 4 }
+    _ = tasks.sleep(thursday.start_of_day() + 1m * minutes - Clock.now())
+    press(start_command("cine", has_terminal: true), "", "Week of Thu {first_day} Mar")
+  })
+}
+
 test "a change is kept however the program is stopped" with scenarios {
   with_saved_week(cinema(), () => {
     program = open()
