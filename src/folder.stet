@@ -21,6 +21,8 @@ pub fn load(folder: Path, first_date: Thursday) -> Week {
 }
 
 pub fn save(folder: Path, first_date: Thursday, week: Week) {
+  claim if succeeds { io.save returned _ }
+
   io.save("{folder}/{first_date}.json", as_saved(week))
 }
 

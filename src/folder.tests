@@ -1,6 +1,6 @@
 import sim
 import system { FakeDisk }
-import ./helpers { Draft, cinema, cinema_with, drafted, first_date, showing }
+import ./helpers { Booking, Draft, booked, cinema, cinema_with, drafted, first_date, showing }
 
 fn disk_with_week() -> FakeDisk {
   var disk = FakeDisk.new()
@@ -14,6 +14,19 @@ test "a week reads back as it was saved" (drafts: List<Draft>) {
   run_as_written()
   save("cine", first_date, drafted(drafts))
   expect load("cine", first_date) == drafted(drafts)
+}
+
+test "so does one with any house rules, names and promises" (week: Week, bookings: List<Booking>) {
+  run_as_written()
+  for each in [week, booked(bookings)] {
+    save("cine", first_date, each)
+    expect load("cine", first_date) == each
+  }
+}
+
+test "an export leaves the saved week alone" {
+  _ = export("cine", first_date, Plan.new(cinema_with([showing(0, "12:00")])))
+  expect load("cine", first_date) == cinema()
 }
 
 test "whatever fails in a save, the file has the old week or the new one" {

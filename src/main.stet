@@ -16,6 +16,21 @@ import ./promises
 import ./view
 import ./week { Week }
 
+// A file is only ever replaced whole, and nothing is removed or renamed.
+claim never uses files except [
+  io.save,
+  io.read,
+  io.list_names,
+  io.make_folders,
+  io.lock,
+  system.time_zone,
+]
+
+claim never uses io.save except [folder.save, folder.export]
+
+// Nothing is saved if the folder couldn't be locked, or the week couldn't be read.
+claim before folder.save(_, _, _) { io.lock returned _ and folder.load returned _ }
+
 // Plans a cinema's week of showings.
 data Options {
   folder: cli.File,  // where the cinema's weeks are kept
@@ -37,6 +52,12 @@ type State { app: App, saved: Week }
 fn State.is_saved(self) -> Bool { @app.plan.week == @saved }
 
 fn save(path: Path, edit state: State) {
+  // A week doesn't count as saved until it is.
+  claim if fails { state.saved == old state.saved }
+  claim if succeeds {
+    folder.save(week: state.saved) returned _ and state.is_saved()
+  }
+
   folder.save(path, state.app.first_date, state.app.plan.week)
   state.saved = state.app.plan.week
 }
@@ -133,6 +154,8 @@ fn run(options: Options) -> ui.Ending {
 
 // This is the last chance to keep the manager's work.
 fn save_or_print(path: Path, edit state: State) {
+  claim if succeeds { state.is_saved() } else { Console.print called }
+
   if state.is_saved() { return }
   save(path, edit state) catch e {
     Console.print(folder.as_saved(state.app.plan.week))
