@@ -51,6 +51,7 @@ pub spec fn has_no_gap(rota: [Cleaning], crew: Int, index: Int, slot: Slot, befo
 pub fn assign(slots: [Slot], crews: Capacity) -> List<Cleaning> {
   claim is_sound(result, slots, crews)
   claim is_prompt(result, slots, crews)
+  claim terminates
 
   needed_at = next_starts(slots)
   var rota = List.filled(slots.size, Cleaning { crew: 0, from: 0, until: 0 })
@@ -120,6 +121,8 @@ fn next_for_crew(dirty: [Int], slots: [Slot], needed_at: [Int], free_at: Int) ->
 
   var chosen = most_urgent(dirty, slots, needed_at, free_at)
   loop {
+    decreases slots[dirty[chosen]].end - Int.min_value()
+
     chosen =
       fits_between(dirty, slots, needed_at, free_at, slots[dirty[chosen]].end) else return chosen
   }

@@ -27,6 +27,8 @@ pub fn advice(plan: Plan, index: Size) -> Advice? {
   claim if plan.flags(index).clash is not none { result is some(:move_to(_) | :no_workable_start) }
   claim (result is none) == (plan.flags(index).clash is none and plan.flags(index).crowd is none)
 
+  claim terminates
+
   // Taking a suggestion always changes something.
   claim if result is some(:move_to(start)) { start != plan.week.showings[index].start }
 
