@@ -52,6 +52,7 @@ pub fn assign(slots: [Slot], crews: Capacity) -> List<Cleaning> {
   claim is_sound(result, slots, crews)
   claim is_prompt(result, slots, crews)
   claim terminates
+  claim never panics
 
   needed_at = next_starts(slots)
   var rota = List.filled(slots.size, Cleaning { crew: 0, from: 0, until: 0 })
@@ -72,6 +73,11 @@ pub fn assign(slots: [Slot], crews: Capacity) -> List<Cleaning> {
       every j in 0..slots.size {
         i == j or dirty.has(i) or dirty.has(j) or can_both_be_done(rota[i], rota[j])
       }
+    }
+
+    invariant dirty.size <= slots.size
+    invariant every minute in free_at {
+      minute <= timeline.last_minute + (slots.size - dirty.size) * 24 * 60
     }
 
     invariant ends_first_last(dirty, slots)

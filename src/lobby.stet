@@ -17,6 +17,7 @@ pub fn peak(slots: [Slot], arrival_minutes: Length, from: Int, until: Int) -> In
   claim every minute in from..until { headcount(slots, arrival_minutes, minute) <= result }
   claim any minute in from..until { headcount(slots, arrival_minutes, minute) == result }
 
+  // A count can overflow, though only with trillions of showings.
   var counts = List.filled(until - from, 0)
   for done, slot in slots {
     invariant every at in 0..counts.size {

@@ -17,6 +17,7 @@ pub type Plan {
 pub fn Plan.new(take week: Week) -> Plan {
   claim result.week == old week
   claim terminates
+  claim never panics
 
   slots = timeline.slots_of(week)
   rota = crews.assign(slots, week.house.crews)
@@ -72,6 +73,7 @@ pub fn Plan.flags(self, index: Size) -> Flags {
 // The positions of the showings that have a flag, in the order that they start.
 pub fn Plan.flagged(self) -> List<Size> {
   claim terminates
+  claim never panics except [lobby.peak]
   claim every index in 0..@slots.size {
     result.has(index) == (@flags(index).clash is not none or @flags(index).crowd is not none)
   }

@@ -28,6 +28,7 @@ pub fn advice(plan: Plan, index: Size) -> Advice? {
   claim (result is none) == (plan.flags(index).clash is none and plan.flags(index).crowd is none)
 
   claim terminates
+  claim never panics except [lobby.peak]
 
   // Taking a suggestion always changes something.
   claim if result is some(:move_to(start)) { start != plan.week.showings[index].start }

@@ -3,9 +3,20 @@
 import ./calendar
 import ./week { Capacity, Length, Showing, Week }
 
+// The week's last showing may have a day of trailers, and a film that's a day long.
+pub const last_minute =
+  calendar.day_closes + (calendar.days_per_week + 1) * calendar.minutes_per_day
+
+pub type Minute = Int where 0 <= it <= last_minute
+
 // What the rules need to know about a showing. Its times are minutes of the week.
-pub data Slot { screen: Size, start: Int, end: Int, cleaning_minutes: Length, people: Capacity }
-  where start < end
+pub data Slot {
+  screen: Size,
+  start: Minute,
+  end: Minute,
+  cleaning_minutes: Length,
+  people: Capacity,
+} where start < end
 
 pub spec fn describes(slot: Slot, showing: Showing, week: Week) -> Bool {
   showing.screen < week.screens.size
