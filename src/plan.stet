@@ -80,6 +80,11 @@ pub fn Plan.flagged(self) -> List<Size> {
 
   var found = List<Size>()
   for index in 0..@slots.size {
+    // The proof is far quicker with this.
+    invariant every done in 0..@slots.size {
+      found.has(done) == (done < index and not @flags(done).is_clear())
+    }
+
     if not @flags(index).is_clear() { found.push(index) }
   }
 

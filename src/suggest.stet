@@ -252,6 +252,7 @@ pub proof fn taking_it_flags_no_other(
   claim if before.flags(other).clash is none { after.flags(other).clash is none }
   claim if before.flags(other).crowd is none { after.flags(other).crowd is none }
 
+  // This rules out a new clash, and leaves room in the lobby while the audience that moved waits.
   taking_it_is_safe(before, after, index, start)
   slots_after_move(before, after, index, start)
   spec arrival = before.week.house.arrival_minutes
