@@ -24,6 +24,16 @@ test "so does one with any house rules, names and promises" (week: Week, booking
   }
 }
 
+test "a week is its own file, or else starts from the latest before it" {
+  var later = cinema_with([showing(0, "12:00")])
+  later.house.crews = 5
+  save("cine", Date { year: 2027, month: 1, day: 28 }, later)
+  expect load("cine", first_date) == cinema()
+  expect load("cine", Date { year: 2027, month: 1, day: 21 }) == cinema().carried_over()
+  expect load("cine", Date { year: 2027, month: 1, day: 28 }) == later
+  expect load("cine", Date { year: 2027, month: 2, day: 4 }) == later.carried_over()
+}
+
 test "an export leaves the saved week alone" {
   _ = export("cine", first_date, Plan.new(cinema_with([showing(0, "12:00")])))
   expect load("cine", first_date) == cinema()

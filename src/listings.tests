@@ -50,6 +50,24 @@ test "every showing is listed once" (drafts: List<Draft>) {
   expect as_page(week, first_date).count(":") == week.showings.size
 }
 
+test "every month has its name" {
+  expect List.filled_by(12, month => spanish_date(Date { year: 2027, month: month + 1, day: 1 }))
+    == [
+      "Viernes 1 de enero de 2027",
+      "Lunes 1 de febrero de 2027",
+      "Lunes 1 de marzo de 2027",
+      "Jueves 1 de abril de 2027",
+      "Sábado 1 de mayo de 2027",
+      "Martes 1 de junio de 2027",
+      "Jueves 1 de julio de 2027",
+      "Domingo 1 de agosto de 2027",
+      "Miércoles 1 de septiembre de 2027",
+      "Viernes 1 de octubre de 2027",
+      "Lunes 1 de noviembre de 2027",
+      "Miércoles 1 de diciembre de 2027",
+    ]
+}
+
 fn hours_and_minutes(minutes: Int) -> Text {
   "{(minutes / 60 % 24).zero_pad(2)}:{(minutes % 60).zero_pad(2)}"
 }

@@ -120,6 +120,16 @@ test "x exports the listings, and warns if the week isn't finished" with scenari
   })
 }
 
+test "the export warns of flags when nothing is owed, and not of a finished week" with scenarios {
+  with_saved_week(cinema_with([showing(0, "12:00"), showing(0, "13:00")]), () => {
+    program = open()
+    press(program, "2e\t\t\t0\r\x1b[Be\t\t\t\t0\r1x", "Careful: 2 flagged, 0 owed.")
+    press(program, "ns", "0 flagged")
+    press(program, "x", "Exported")
+    expect not screen(program).contains("Careful")
+  })
+}
+
 test "a second copy is kept out until the first has gone" with scenarios {
   with_saved_week(cinema(), () => {
     first = open()

@@ -1,9 +1,9 @@
 // These tests type at the view, with no terminal.
-import ./calendar { Day }
+import ./calendar { Day, Time }
 import ./helpers { Booking, Draft, at, booked, cinema, cinema_with, drafted, first_date, showing }
 import ./plan { Plan }
 import ./suggest
-import ./week { House, Screen, Showing, Version, Week }
+import ./week { Film, House, Promise, Screen, Showing, Version, Week }
 
 const up = "\x1b[A"
 const down = "\x1b[B"
@@ -179,6 +179,21 @@ test "n finds each flag in turn, and s takes the suggestion" {
   expect desk.press("u").contains("Nearest workable start: 00:20")
 }
 
+test "the start that's shown is the one that s takes, at any hour" (start: Time) {
+  var week = cinema()
+  week.house = House { first_start: at("06:00"), last_start: at("05:55") }
+  for each in [start, if start == at("06:00") { start + 1 } else { start - 1 }] {
+    week.add_showing(Showing { ..showing(0, "12:00"), start: each })
+  }
+
+  var desk = Desk.new(week)
+  screen = desk.press("")
+  index = desk.app.selected_showing() else panic("a showing is selected")
+  expect desk.press("s").contains("0 flagged")
+  taken = desk.app.plan.week.showings[index].start
+  expect screen.contains("Nearest workable start: {calendar.clock_text(taken)},")
+}
+
 test "it says so if no start would help" {
   var week = cinema_with([showing(0, "12:00"), showing(0, "12:30"), showing(1, "18:00")])
   week.house = House { lobby_capacity: 99, first_start: at("12:00"), last_start: at("13:00") }
@@ -204,6 +219,33 @@ test "a change to the house rules is worked through the grid" {
 
   expect desk.press("h\t0\r").contains("Cleaning crews must be")
   expect desk.press("{clear_field}\t\t\t0200\r").contains("The last start is before the first")
+}
+
+test "a form that's saved untouched changes nothing" {
+  // No value here is one that a new form starts with.
+  var week = cinema()
+  week.change_screen(1, Screen { name: "VIP", seats: 41, cleaning_minutes: 7 })
+  week.change_film(1, Film {
+    title: "Roma",
+    minutes: 135,
+    promise: Promise { dubbed: 3, subtitled: 4, spanish: 5 },
+  })
+
+  week.add_showing(Showing { ..showing(1, "00:37", 1, 1, :spanish), percent_full: 83 })
+  week.house = House {
+    trailer_minutes: 11,
+    crews: 6,
+    lobby_capacity: 123,
+    arrival_minutes: 33,
+    first_start: at("09:10"),
+    last_start: at("02:20"),
+  }
+
+  var desk = Desk.new(week)
+  _ = desk.press(each("h", "2{down}e", "3{down}e", "]{down}e"))
+  expect desk.app.dialog is not none
+  _ = desk.press("\r")
+  expect desk.app.dialog is none and desk.app.plan.week == week
 }
 
 test "the strips show when the lobby and the crews are overwhelmed" {
