@@ -122,6 +122,11 @@ pub fn App.turn_day(edit self, step: Int) {
 
 fn App.change_to(edit self, take week: Week) {
   claim @plan.week == old week
+  claim if old week != old @plan.week {
+    @past.size == old @past.size + 1
+      and @past[..@past.size - 1] == old @past
+      and @past[@past.size - 1].0 == old @plan.week
+  }
 
   if week == @plan.week { return }
   @past.push((Frozen.of(@plan.week), @place))
@@ -138,6 +143,12 @@ fn App.restore(edit self, take week: Week, place: Place) {
 }
 
 pub fn App.undo(edit self) {
+  claim if (old @past).last() is some((before, _)) {
+    @plan.week == before and @past == (old @past)[..old @past.size - 1]
+  } else {
+    @plan == old @plan
+  }
+
   (week, place) = @past.pop() else return @say("There's nothing to undo.")
   @restore(week, place)
   @say("Undone.")
