@@ -9,8 +9,8 @@
 
 ## Rules that must always hold
 1. A suggested start always leaves time for the previous film to end and for a free crew to clean, and leaves the same for the film that follows.
-2. Taking a suggestion never makes a clash somewhere else, and no nearer start would have done.
-3. No crew is sent to two screens at once, or into a film that's still playing.
+2. Taking a suggestion never makes a clash or a crowd somewhere else, and no nearer start would have done.
+3. No crew is sent to two screens at once, or into a film that's still playing. No screen waits while a crew is free for long enough to clean it.
 4. Every clash, and every crowd that's too large for the lobby, is flagged.
 5. A showing after midnight belongs to the previous business day.
 6. Each showing counts once toward its promise, and only in the right language version.
@@ -24,6 +24,7 @@
 - An audience is the screen's seats times the showing's expected percentage, rounded up. All of it is in the lobby for the house's waiting time before the start. People who are leaving aren't counted.
 - Both showings in a clash are flagged, and so is every showing whose audience is in a crowd.
 - A suggestion moves one showing, on its own screen and business day. Of two starts that are as near, it's the later.
+- A showing whose only trouble is that its own audience overfills the lobby is offered no start.
 - A showing that clashes can be entered, saved and exported, and an export warns of what's flagged or owed. Only a second showing on the same screen at the same minute is refused.
 - A film or a screen can't be deleted while it has showings, and two can't have the same name.
 - Lengths are at most a day, and counts at most 99,999.

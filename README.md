@@ -30,15 +30,40 @@ In the grid, `#2` is the crew that cleans after a showing. `X` marks an overlap 
 
 ## What's proved
 
-These hold for any week, whenever the calculation finishes.
+These hold for any week. Working out the plan, the flags and a suggestion always finishes, and doesn't panic. That leaves out the function that counts the lobby, which trillions of showings could overflow.
 
+**Crews and flags**
 - A showing ends after its trailers and its film. It gets a crew for the screen's whole cleaning time, once the film is over, and no crew is in two places at once.
-- A showing is flagged exactly when it and another on its screen have no such cleaning between them, or the lobby is over capacity while its audience waits.
-- Moving a showing to its suggested start leaves time, on both sides, for the earlier film to end and a free crew to clean. It makes no new clash on any screen. Its audience then fits in the lobby, or has it to itself if it's too large alone.
-- No nearer five-minute start within the house's hours would do that, with the crews assigned as this program assigns them. A clash is always offered a start if there's one.
-- A clock time from 00:00 to 05:59 is placed at the end of its business day, after the evening.
-- Each showing counts once, toward its own film and version alone, and a promise is met only if it's met in every version. No screen has two showings with the same start, even in a file that was edited by hand.
+- No screen waits while any crew has a gap that's long enough to clean it sooner. So "No free crew" means that the screen could be cleaned in time, but no crew has room for it among its other cleanings. That doesn't say that those are in the best order.
+- A showing is flagged exactly when it and another on its screen have no such cleaning between them, or the lobby is over capacity while its audience waits. The flag has its worst clash, with the right cause, and the largest crowd that it's in.
+
+**Suggestions**
+- Moving a showing to its suggested start leaves time, on both sides, for the earlier film to end and a free crew to clean. It makes no new clash on any screen, and flags no other showing that was clear. Its audience then fits in the lobby, or has it to itself if it's too large alone.
+- No nearer five-minute start within the house's hours would do that, with the crews assigned as this program assigns them. Of two that are as near, it's the later.
+- Every flagged showing is offered such a start if there's one, with one exception. If it has no clash, and its audience overfills the lobby with nobody else there, it gets "No other start would help". It would be flagged at any start, in a crowd at least as large.
+- The flags and the advice that the interface holds are never out of date. Taking the suggestion moves the selected showing to that start, changes nothing else in the week, and is never refused. The proof stops short of the key press and the drawing.
+
+**After midnight**
+- A clock time from 00:00 to 05:59 is placed at the end of its business day, after the evening. A day's row for a screen has just that business day's showings, each once and in order.
+- A showing's business date is that of the day that it was entered for. Its calendar date is the next one if it starts after midnight, and otherwise the same. That's proved of the functions that word its day and time under the grid, and the dates and start in its row of the CSV.
+- The CSV's running order has each showing once. The page's sections have each once, under its business date, and a time gets `*` just when it's after midnight. Putting all of these together on the screen and in the files, and the names of days and months, are only tested.
+- Given the local date and hour, the coming week is the next one to open at 06:00 on a Thursday.
+
+**Promises.** These are about the changes to a week. That a form asks for the right one is only tested.
+- Each showing counts once, toward its own film and version alone. No screen has two showings with the same start, even in a file that was edited by hand.
+- Adding, changing or deleting a showing touches no other, and moves the counts by that showing alone. A copied day counts in place of the day that it replaces. Changing or deleting a film or a screen leaves each showing with its own film, version and screen.
+- What's owed for a film is the sum of what it's short in each version, and the week's total is the sum over its films. Extra showings never make up for missing ones.
+
+**Saving**
+- A file is only written by `io.save`, which replaces it whole, and none is removed. No week is saved until the folder has been locked and a week has been loaded. A save that fails doesn't mark the week as saved, and if the last try at the end fails, something is printed. What's in the file or the print, its name, and when it's saved are only tested.
 
 ## What's only tested
 
-The screens, keys, forms and undo, including that the suggestion on the screen is the current one. Reading typed times, the dates, the wording and mark for each kind of clash, the strips, copying a day and the listings. Saving, under crashes, a full disk and a second copy of the program. The order in which crews take screens is a rule of thumb, which is tested too, and can flag a tight day that a cleverer order would get through.
+- The keys, the forms and what's drawn, including reading typed times, the wording and mark for each kind of clash, the strips, the export's warning, and that undo goes back a change at a time. Random typed edits, copies and undos are compared with a plain list of showings and its number owed.
+- The text of the listings, which is read back for random weeks.
+- Saving and loading, under crashes, a full disk and a second copy of the program.
+- The order in which crews take screens. It's a rule of thumb, and can flag a tight day that a cleverer order would get through.
+
+## What's checked as it runs
+
+A week's file is checked as it's read: the ranges of its numbers, that each showing's film and screen exist, and that no two start together on a screen. That two films or screens don't share a name is checked by the forms, and not in a file that was edited by hand.
