@@ -176,6 +176,20 @@ test "a full disk is reported, and the week is saved or else printed" with scena
   })
 }
 
+test "an undo is saved even if it follows a save that failed halfway" with scenarios {
+  with_saved_week(cinema(), () => {
+    program = open()
+
+    // The new file takes the old one's place, and then the folder can't be synced.
+    scenarios.main_host().edit_disk(disk => disk.syncs_before_failure = 1)
+    press(program, "a\r", "Not saved")
+    press(program, "u", "Undone")
+    scenarios.main_host().edit_disk(disk => disk.syncs_before_failure = none)
+    quit(program)
+    expect read_file(week_file) == folder.as_saved(cinema())
+  })
+}
+
 test "it says so if there's no terminal, or no such week" with scenarios {
   with_saved_week(cinema(), () => {
     result = scenarios.run_command("cine --week 2027-01-14")
