@@ -190,6 +190,25 @@ test "an undo is saved even if it follows a save that failed halfway" with scena
   })
 }
 
+test "wherever a save fails, the file ends up with the week that was on the screen" with scenarios {
+  with_saved_week(cinema_with([showing(0, "12:00")]), () => {
+    program = open()
+
+    // A save makes about five changes to the disk.
+    good_changes = each(0..8)
+    scenarios.main_host().edit_disk(disk => disk.failing_changes = [good_changes])
+    program.type_text("+")
+
+    // That's time for one try, and not for a second.
+    _ = tasks.sleep(save_interval * 3 / 2)
+    (keys, start) = each(("", "12:05"), ("+", "12:10"), ("-", "12:00"), ("u", "12:00"))
+    program.type_text(keys)
+    scenarios.main_host().edit_disk(disk => disk.failing_changes = [])
+    if each(true, false) { quit(program) } else { _ = tasks.sleep(save_interval * 2) }
+    expect read_file(week_file) == folder.as_saved(cinema_with([showing(0, start)]))
+  })
+}
+
 test "it says so if there's no terminal, or no such week" with scenarios {
   with_saved_week(cinema(), () => {
     result = scenarios.run_command("cine --week 2027-01-14")
