@@ -31,5 +31,5 @@
 - A week with no file starts with the house rules, screens and films of the latest earlier week, and no promises or showings. It gets a file at its first change.
 - Each week is checked alone, so Wednesday night isn't compared with the next week's Thursday morning. Changes of the clock aren't allowed for.
 - Only one copy of the program can have a folder open. A damaged file is refused, and left as it is.
-- A save that fails is shown and tried again. If it still fails at the end, the week is printed, and the exit code is 1.
+- A save that fails is shown and tried again, even if the change has since been undone. If it still fails at the end, the week is printed, and the exit code is 1.
 - Undo goes back as far as the start of this run.

@@ -55,7 +55,7 @@ These hold for any week. Working out the plan, the flags and a suggestion always
 - What's owed for a film is the sum of what it's short in each version, and the week's total is the sum over its films. Extra showings never make up for missing ones.
 
 **Saving**
-- A file is only written by `io.save`, which replaces it whole, and none is removed. No week is saved until the folder has been locked and a week has been loaded. A save that fails doesn't mark the week as saved, and if the last try at the end fails, something is printed. What's in the file or the print, its name, and when it's saved are only tested.
+- A file is only written by `io.save`, which replaces it whole, and none is removed. No week is saved until the folder has been locked and a week has been loaded. After a save fails, no week counts as saved until one succeeds, and if the last try at the end fails, something is printed. What's in the file or the print, its name, and when it's saved are only tested.
 
 ## What's only tested
 

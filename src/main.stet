@@ -46,18 +46,19 @@ const time_to_stop = 5s
 
 const save_interval = 250ms
 
-// `saved` is the week as it was last saved or loaded.
-type State { app: App, saved: Week }
+// `saved` is the week as it was last saved or loaded, or none if a save has failed since.
+type State { app: App, saved: Week? }
 
 fn State.is_saved(self) -> Bool { @app.plan.week == @saved }
 
 fn save(path: Path, edit state: State) {
-  // A week doesn't count as saved until it is.
-  claim if fails { state.saved == old state.saved }
+  // A save that fails may still have replaced the file, so no week counts as saved after one.
+  claim if fails { state.saved is none }
   claim if succeeds {
-    folder.save(week: state.saved) returned _ and state.is_saved()
+    folder.save(week: state.app.plan.week) returned _ and state.is_saved()
   }
 
+  state.saved = none
   folder.save(path, state.app.first_date, state.app.plan.week)
   state.saved = state.app.plan.week
 }
