@@ -285,6 +285,12 @@ test "a day is copied to the next, or to all the others" {
   expect desk.press("u2").contains("Río Bravo 105 min 2/2 0/1")
 }
 
+test "a copy that changes nothing doesn't offer an undo, which would take back something else" {
+  var desk = Desk.new(cinema())
+  screen = desk.press("a\r]c\r")
+  expect screen.contains("Nothing changed") and not screen.contains("Press u")
+}
+
 test "the help lists the keys, and takes none of them while it's open" {
   var desk = Desk.new(cinema_with([showing(0, "12:00")]))
   expect desk.press("?d").contains("take the suggested start")
