@@ -353,6 +353,21 @@ test "whatever is typed, the flags and the advice are up to date, and it can all
   expect desk.app.plan.week == drafted(drafts)
 }
 
+test "whenever a notice offers an undo, u takes back just what was done" (
+  drafts: List<Draft>,
+  choices: List<u8>,
+) {
+  var desk = Desk.new(drafted(drafts))
+  for choice in choices.first_items(12) {
+    before = desk.app.plan.week
+    keys = ["+", "]", "d", "ns", "c\r", "ca\r", "1", "2d", "3d"]
+    if not desk.press(keys[Int(choice) % keys.size]).contains("u to undo") { continue }
+    var undone = copy desk.app
+    undone.undo()
+    expect undone.plan.week == before and undone.notice == "Undone."
+  }
+}
+
 // Which of the week's showings to act on is given as a number, to be taken modulo their count.
 type Edit =
   | add(Booking)
