@@ -295,13 +295,15 @@ pub fn App.submit(edit self) -> Label? {
   }
 
   subject = copy dialog.subject
+  is_changed = week != @plan.week
   @dialog = none
   @change_to(week)
   match subject {
     :screen(index) => @go_to(Place { ..@place, screen: index else @plan.week.screens.size - 1 })
     :film(index) => @go_to(Place { ..@place, film: index else @plan.week.films.size - 1 })
     :showing(index, _) => @go_to_showing(index else @plan.week.showings.size - 1)
-    :copy_day(_) => @say("Copied. Press u to undo.")
+    :copy_day(_) if is_changed => @say("Copied. Press u to undo.")
+    :copy_day(_) => @say("Nothing changed, since the showings were the same.")
     :house => {}
   }
 
