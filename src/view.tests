@@ -1,6 +1,7 @@
 // These tests type at the view, with no terminal.
 import ./calendar { Day, Time }
 import ./helpers { Booking, Draft, at, booked, cinema, cinema_with, drafted, first_date, showing }
+import ./listings
 import ./plan { Plan }
 import ./suggest
 import ./week { Film, House, Promise, Screen, Showing, Version, Week }
@@ -69,6 +70,16 @@ test "a film is entered with its length and its promises" {
   expect desk.press("95\t14\t7\r").contains("El Último Vagón 95 min 0/14 0/7 - 21 short")
   expect desk.press("e\t\t0\t0\r").contains("El Último Vagón 95 min - - - met")
   expect desk.press("d").contains("No films yet")
+}
+
+fn Desk.paste(edit self, text: Str) { _ = @press("\x1b[200~{text}\x1b[201~") }
+
+test "a title that's pasted with a tab in it is listed with a space" {
+  var desk = Desk.new(cinema_with([showing(0, "12:00")]))
+  _ = desk.press("2e{clear_field}")
+  desk.paste("Roma\t(reestreno)")
+  _ = desk.press("\r")
+  expect listings.as_page(desk.app.plan.week, first_date).contains("Roma (reestreno)  DOB")
 }
 
 test "extra dubbed showings don't meet a promise of subtitled ones" {
