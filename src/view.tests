@@ -82,6 +82,19 @@ test "a title that's pasted with a tab in it is listed with a space" {
   expect listings.as_page(desk.app.plan.week, first_date).contains("Roma (reestreno)  DOB")
 }
 
+test "whatever is pasted into a name, the listings can print it" (middle: Text) {
+  var desk = Desk.new(cinema_with([showing(0, "12:00")]))
+  _ = desk.press(each("2e", "3e"))
+  desk.paste("{middle}Z")
+  _ = desk.press("\r")
+  plan = desk.app.plan
+  page = listings.as_page(plan.week, first_date)
+  expect page.contains("Z  ") and page.count("\u{fffd}") == middle.count("\u{fffd}")
+
+  rows = listings.as_csv(plan, first_date).lines()
+  expect rows.size == 2 and not rows[1].char_list().any(each => each.is_unsafe_to_print())
+}
+
 test "extra dubbed showings don't meet a promise of subtitled ones" {
   var desk = Desk.new(cinema_with([showing(0, "12:00"), showing(1, "12:00"), showing(2, "12:00")]))
   expect desk.press("2").contains("Río Bravo 105 min 3/2 0/1 - 1 short")
