@@ -27,6 +27,7 @@
 - A showing whose only trouble is that its own audience overfills the lobby is offered no start.
 - A showing that clashes can be entered, saved and exported, and an export warns of what's flagged or owed. Only a second showing on the same screen at the same minute is refused.
 - A film or a screen can't be deleted while it has showings, and two can't have the same name.
+- In a name that's entered, each run of spaces, tabs or control characters becomes one space.
 - Lengths are at most a day, and counts at most 99,999.
 - A week with no file starts with the house rules, screens and films of the latest earlier week, and no promises or showings. It gets a file at its first change.
 - Each week is checked alone, so Wednesday night isn't compared with the next week's Thursday morning. Changes of the clock aren't allowed for.

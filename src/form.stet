@@ -78,7 +78,7 @@ fn Form.text(self, label: Label) -> Str {
 
 // Reads a name that's none of the `taken` ones.
 pub fn Form.name(self, label: Label, taken: [Text]) -> Name {
-  name = @text(label)
+  name = as_printable(@text(label))
   if name.is_blank() {
     fail Invalid { label, message: "{label.text} can't be blank." }
   }
@@ -89,6 +89,14 @@ pub fn Form.name(self, label: Label, taken: [Text]) -> Name {
   }
 
   name
+}
+
+// Pasted text can have tabs and hidden marks. This leaves its words, with a space between each two.
+fn as_printable(text: Str) -> Text {
+  unicode
+    .split_where(text, each => each.is_space() or each.is_unsafe_to_print())
+    .filter(word => not word.is_empty())
+    .join(" ")
 }
 
 pub fn Form.number(self, label: Label, low: Int, high: Int) -> Int {
