@@ -301,6 +301,11 @@ test "the crews' tab lists each crew's round, and what it reaches too late" {
   expect desk.press("]").contains("nothing to clean")
 }
 
+test "the crews' tab doesn't send a crew into a film without a warning" {
+  var desk = Desk.new(cinema_with([showing(0, "12:00"), showing(0, each("13:00", "14:10"))]))
+  expect desk.press("4").contains("Crew 1\n14:00-14:20 Sala 1 too late\n")
+}
+
 test "a day is copied to the next, or to all the others" {
   var desk = Desk.new(cinema_with([showing(0, "12:00", day: 6)]))
   expect desk.press("[c\r]").contains("Sala 1, Thu 14 12:00")
