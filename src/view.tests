@@ -306,6 +306,23 @@ test "the crews' tab doesn't send a crew into a film without a warning" {
   expect desk.press("4").contains("Crew 1\n14:00-14:20 Sala 1 too late\n")
 }
 
+test "a cleaning is marked too late just when the next audience is in before it's done" (
+  drafts: List<Draft>,
+) {
+  var desk = Desk.new(drafted(drafts))
+  rows = desk.press("4").lines().filter(line => line.contains("Sala")).map(line => "{line}")
+  plan = desk.app.plan
+  for index, slot in plan.slots {
+    cleaning = plan.rota[index]
+    heading = "{calendar.clock_text(cleaning.until)} Sala {slot.screen + 1}"
+    is_late = plan.slots.any(other => {
+      other.screen == slot.screen and other.end > slot.end and other.start < cleaning.until
+    })
+
+    expect rows.any(row => row.contains(heading) and row.ends_with("too late") == is_late)
+  }
+}
+
 test "a day is copied to the next, or to all the others" {
   var desk = Desk.new(cinema_with([showing(0, "12:00", day: 6)]))
   expect desk.press("[c\r]").contains("Sala 1, Thu 14 12:00")
