@@ -10,7 +10,7 @@
 ## Rules that must always hold
 1. A suggested start always leaves time for the previous film to end and for a free crew to clean, and leaves the same for the film that follows.
 2. Taking a suggestion never makes a clash or a crowd somewhere else, and no nearer start would have done.
-3. No crew is sent to two screens at once, or into a film that's still playing. No screen waits while a crew is free for long enough to clean it.
+3. No crew is sent to two screens at once. A cleaning that would meet another film is marked "too late" in the crew's round. No screen waits while a crew is free for long enough to clean it.
 4. Every clash, and every crowd that's too large for the lobby, is flagged.
 5. A showing after midnight belongs to the previous business day.
 6. Each showing counts once toward its promise, and only in the right language version.

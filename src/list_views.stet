@@ -103,7 +103,7 @@ pub fn crews(app: App) {
         ui.label("dirty from {clock_text(slot.end)}", style: styles.muted)
       }
 
-      if load.is_left_dirty(plan, index) { ui.label("too late", style: styles.trouble) }
+      if load.is_too_late(plan, index) { ui.label("too late", style: styles.trouble) }
     })
   })
 }

@@ -42,7 +42,7 @@ pub fn during(plan: Plan, from: Int, until: Int) -> Load {
 }
 
 // Whether a later showing on this one's screen would be on time but for the wait for a crew.
-pub fn is_left_dirty(plan: Plan, index: Size) -> Bool {
+fn is_left_dirty(plan: Plan, index: Size) -> Bool {
   slot = plan.slots[index]
   for other, later in plan.slots {
     has_time = slot.end + slot.cleaning_minutes <= later.start
@@ -50,4 +50,21 @@ pub fn is_left_dirty(plan: Plan, index: Size) -> Bool {
   }
 
   false
+}
+
+// Whether another audience is in before the cleaning after this showing is done, for any reason.
+pub fn is_too_late(plan: Plan, index: Size) -> Bool {
+  require index < plan.slots.size
+
+  // Any other cleaning finds its screen empty throughout.
+  claim result or every other in plan.slots {
+    other.screen != plan.slots[index].screen
+      or other.end <= plan.rota[index].from
+      or other.start >= plan.rota[index].until
+  }
+
+  (slot, cleaning) = (plan.slots[index], plan.rota[index])
+  plan.slots.any(other => {
+    other.screen == slot.screen and other.end > slot.end and other.start < cleaning.until
+  })
 }
