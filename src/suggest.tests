@@ -42,6 +42,23 @@ test "it doesn't take the crew that another screen needs" {
   expect suggested(week, 3) == "16:45"
 }
 
+test "the crew leaves a screen that's closed for the night until two others are ready" {
+  var week = cinema_with([
+    showing(0, "12:00"),
+    showing(1, "12:10"),
+    showing(1, "14:50"),
+    showing(2, "12:10"),
+    showing(2, "14:20"),
+  ])
+
+  // It can clean the other two from 14:10 to 14:50.
+  week.house.crews = 1
+  expect suggested(week, 4) == "14:30"
+
+  week.change_showing(4, showing(2, "14:50"))
+  expect Plan.new(week).flagged() == []
+}
+
 test "it goes past midnight, but not past the last start" {
   var week = cinema_with([showing(0, "22:00"), showing(0, "23:50")])
   expect suggested(week, 1) == "00:20"
