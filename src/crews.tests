@@ -92,3 +92,49 @@ test "the order of entry doesn't matter" (
   slots = timeline.slots_of(cleaned_in(drafted(drafts), cleanings))
   expect assign(slots.reversed(), crews).reversed() == assign(slots, crews)
 }
+
+type Offset = Int where 0 <= it <= 40
+type QuickCleaning = Int where 10 <= it <= 25
+
+// A screen whose film ends around the same time as the others'. If it has another showing, that
+// leaves it some minutes to spare.
+data Turnaround { ends: Offset, cleaning_minutes: QuickCleaning, spare: Offset? }
+
+fn Turnaround.due(self) -> Int? { @ends + @cleaning_minutes + try @spare }
+
+// Tries every order, with every crew.
+fn can_be_done(left: [Turnaround], free_at: [Int]) -> Bool {
+  for at, turn in left {
+    for crew in 0..free_at.size {
+      var after = copy free_at
+      after[crew] = max(free_at[crew], turn.ends) + turn.cleaning_minutes
+      if turn.due() is some(due) and after[crew] > due { continue }
+      if can_be_done(left[..at] + left[at + 1..], after) { return true }
+    }
+  }
+
+  left.is_empty()
+}
+
+test "every screen is ready in time if there's any way for the crews to do it" (
+  turns: [Turnaround; 5],
+) {
+  var slots = List<Slot>(), next = List<Slot>()
+  for screen, turn in turns {
+    slot = Slot {
+      screen,
+      start: 0,
+      end: 100 + turn.ends,
+      cleaning_minutes: turn.cleaning_minutes,
+      people: 1,
+    }
+
+    slots.push(slot)
+    if turn.due() is some(due) { next.push(Slot { ..slot, start: 100 + due, end: 500 }) }
+  }
+
+  crews = each(1, 2, 3)
+  rota = assign(slots + next, crews)
+  expect next.all(slot => rota[slot.screen].until <= slot.start)
+    == can_be_done(turns, List.filled(crews, 0))
+}
