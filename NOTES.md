@@ -20,7 +20,7 @@
 - A time from 00:00 to 05:59 that's entered for Friday means Friday night. The exported page marks it with `*`, and the CSV gives both dates.
 - The week that opens by default is the next to begin, and a week begins at 06:00 on Thursday.
 - A showing's start is when its trailers begin.
-- Crews are alike, work all hours and take no time to walk. The one that has been free longest takes the dirty screen that's needed soonest. It holds off for a film that's about to end only if that gets both screens ready in time, and meanwhile cleans any screen that it has time for.
+- Crews are alike, work all hours and take no time to walk. The one that has been free longest goes next. Through each rush, which lasts until they're all free again, they take the screens in an order that has them all ready in time. If none is found, each takes the dirty screen that's needed soonest, and holds off for a film that's about to end only if that gets both ready. A crew that's waiting cleans any screen that it has time for.
 - An audience is the screen's seats times the showing's expected percentage, rounded up. All of it is in the lobby for the house's waiting time before the start. People who are leaving aren't counted.
 - Both showings in a clash are flagged, and so is every showing whose audience is in a crowd.
 - A suggestion moves one showing, on its own screen and business day. Of two starts that are as near, it's the later.

@@ -62,7 +62,7 @@ These hold for any week. Working out the plan, the flags and a suggestion always
 - The keys, the forms and what's drawn, including reading typed times, the wording and mark for each kind of clash, the strips, the export's warning, and that undo goes back a change at a time. Random typed edits, copies and undos are compared with a plain list of showings and its number owed.
 - The text of the listings, which is read back for random weeks.
 - Saving and loading, under crashes, a full disk and a second copy of the program.
-- The order in which crews take screens. It's a rule of thumb, and can flag a tight day that a cleverer order would get through.
+- The order in which crews take screens. For five screens that empty together, it's compared with trying every order. The search has a limit, so a much larger rush can be flagged though some order would get through it. In a rush that can't be done, more showings may be flagged than need be.
 
 ## What's checked as it runs
 

@@ -1,4 +1,5 @@
 // Gives each showing a crew to clean up after it.
+import ./rush
 import ./timeline { Slot }
 import ./week { Capacity }
 
@@ -47,7 +48,8 @@ pub spec fn has_no_gap(rota: [Cleaning], crew: Int, index: Int, slot: Slot, befo
 }
 
 // Returns a cleaning for each slot, in the same order. The crew that has been free the longest goes
-// next, and takes the dirty screen that's needed soonest.
+// next. It follows an order that has every screen of the rush ready in time, or if none was found,
+// takes the dirty screen that's needed soonest.
 pub fn assign(slots: [Slot], crews: Capacity) -> List<Cleaning> {
   claim is_sound(result, slots, crews)
   claim is_prompt(result, slots, crews)
@@ -63,6 +65,8 @@ pub fn assign(slots: [Slot], crews: Capacity) -> List<Cleaning> {
   var dirty = List.filled_by(slots.size, i => i)
   dirty.sort_by(i => (-slots[i].end, -slots[i].screen, -slots[i].start))
 
+  // What's left of the order for this rush, with the next screen last.
+  var planned = List<Int>()
   while not dirty.is_empty() {
     invariant every i in 0..slots.size {
       dirty.has(i)
@@ -95,8 +99,12 @@ pub fn assign(slots: [Slot], crews: Capacity) -> List<Cleaning> {
       dirty.has(i) or every each in 0..crews { has_no_gap(rota, each, i, slots[i], rota[i].from) }
     }
 
+    if rush.is_lull(dirty, slots, free_at) {
+      planned = (rush.order_in_time(dirty, slots, needed_at, free_at.size) else []).reversed()
+    }
+
     crew = free_at.find_min_by(minute => minute) else panic("there's a crew")
-    next = dirty.remove(next_for_crew(dirty, slots, needed_at, free_at[crew]))
+    next = dirty.remove(next_for_crew(dirty, slots, needed_at, free_at[crew], planned.pop()))
     from = max(free_at[crew], slots[next].end)
     rota[next] = Cleaning { crew, from, until: from + slots[next].cleaning_minutes }
     free_at[crew] = rota[next].until
@@ -117,7 +125,13 @@ spec fn fits(slot: Slot, from: Int, until: Int) -> Bool {
 
 // The position in `dirty` of the screen for a crew that's free at this minute. It doesn't stand
 // waiting for one if it could do another in the meantime.
-fn next_for_crew(dirty: [Int], slots: [Slot], needed_at: [Int], free_at: Int) -> Size {
+fn next_for_crew(
+  dirty: [Int],
+  slots: [Slot],
+  needed_at: [Int],
+  free_at: Int,
+  planned: Int?,
+) -> Size {
   require not dirty.is_empty()
 
   proved require ends_first_last(dirty, slots)
@@ -125,7 +139,13 @@ fn next_for_crew(dirty: [Int], slots: [Slot], needed_at: [Int], free_at: Int) ->
   claim result < dirty.size
   claim every index in dirty { not fits(slots[index], free_at, slots[dirty[result]].end) }
 
-  var chosen = most_urgent(dirty, slots, needed_at, free_at)
+  var chosen = if planned is some(index)
+      and dirty.find_last_where(each => each == index) is some(at) {
+    at
+  } else {
+    most_urgent(dirty, slots, needed_at, free_at)
+  }
+
   loop {
     decreases slots[dirty[chosen]].end - Int.min_value()
 
@@ -182,15 +202,22 @@ fn most_urgent(dirty: [Int], slots: [Slot], needed_at: [Int], free_at: Int) -> S
   best
 }
 
-// When the next showing on each slot's screen starts. A screen's last is never needed.
+// The next start on each slot's screen that leaves time to clean. No crew can help one that's
+// sooner, and a screen's last is never needed.
 fn next_starts(slots: [Slot]) -> List<Int> {
+  claim result.size == slots.size
+
   var order = List.filled_by(slots.size, i => i)
   order.sort_by(i => (slots[i].screen, slots[i].start))
 
   var starts = List.filled(slots.size, Int.max_value())
-  for at in 1..order.size {
-    (earlier, later) = (order[at - 1], order[at])
-    if slots[earlier].screen == slots[later].screen { starts[earlier] = slots[later].start }
+  for at, earlier in order {
+    for later in order[at + 1..] {
+      if slots[later].screen != slots[earlier].screen { break }
+      if slots[later].start < slots[earlier].end + slots[earlier].cleaning_minutes { continue }
+      starts[earlier] = slots[later].start
+      break
+    }
   }
 
   starts
