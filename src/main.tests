@@ -3,6 +3,7 @@ import tasks
 import extra/tui
 import server/scenarios { HostProcess, becomes_true, read_file, start_command, write_file }
 import ./helpers { cinema, cinema_with, showing }
+import ./week { Film }
 
 const week_file = "cine/2027-01-14.json"
 
@@ -104,6 +105,16 @@ test "a new week has the last one's screens and films, and leaves it alone" with
     quit(later)
     expect read_file(week_file) == folder.as_saved(earlier)
     press(open("2027-01-07"), "", "Start with the screens")
+  })
+}
+
+test "a suggestion waits for the last film of the week before" with scenarios {
+  // The marathon and its trailers end at 11:51 on Thursday.
+  var earlier = cinema_with([showing(0, "23:30", day: 6)])
+  earlier.change_film(0, Film { title: "Maratón", minutes: 726 })
+  with_saved_week(cinema_with([showing(0, "13:00"), showing(0, "13:30")]), () => {
+    write_file("cine/2027-01-07.json", folder.as_saved(earlier))
+    press(open(), "s", "Moved to 15:50.")
   })
 }
 
