@@ -2,8 +2,11 @@
 import tasks
 import extra/tui
 import server/scenarios { HostProcess, becomes_true, read_file, start_command, write_file }
-import ./helpers { cinema, cinema_with, showing }
-import ./week { Film }
+import ./calendar { Day }
+import ./helpers { Draft, at, cinema, cinema_with, drafted, showing }
+import ./plan { Plan }
+import ./suggest
+import ./week { Film, House, Showing }
 
 const week_file = "cine/2027-01-14.json"
 
@@ -115,6 +118,48 @@ test "a suggestion waits for the last film of the week before" with scenarios {
   with_saved_week(cinema_with([showing(0, "13:00"), showing(0, "13:30")]), () => {
     write_file("cine/2027-01-07.json", folder.as_saved(earlier))
     press(open(), "s", "Moved to 15:50.")
+  })
+}
+
+// A short-handed cinema that's open all night, with showings from 03:00 to 09:00. Those before
+// 06:00 are on one day and the rest on another, or are left out if it's none.
+fn around_dawn(drafts: [Draft], night: Day?, morning: Day?) -> Week {
+  var built = cinema()
+  built.house = House {
+    crews: 1,
+    lobby_capacity: 200,
+    first_start: at("06:00"),
+    last_start: at("05:55"),
+  }
+
+  for each in drafted(drafts).showings {
+    clock = 3 * 60 + (each.start - at("15:00")) * 3 / 5
+    day = (if clock < 6 * 60 { night } else { morning }) else continue
+    start = if clock < 6 * 60 { clock + 24 * 60 } else { clock }
+    built.add_showing(Showing { ..each, day, start })
+  }
+
+  built
+}
+
+test "the night between two weeks gets the same flags and suggestions as any other" (
+  drafts: [Draft; 6],
+) with scenarios {
+  // The same showings, on Thursday night and Friday morning of one week.
+  midweek = Plan.new(around_dawn(drafts, 0, 1))
+  (day, date) = each((0, "2027-01-14"), (1, "2027-01-21"))
+  flagged = midweek.flagged().filter(index => midweek.week.showings[index].day == day)
+  notice = match midweek.week.lineup(day, 0).first() {
+    some(index) if suggest.advice(midweek, index) is some(:move_to(start)) =>
+      "Moved to {calendar.clock_text(start)}."
+    else => "There's no suggestion"
+  }
+
+  with_saved_week(around_dawn(drafts, 6, none), () => {
+    write_file("cine/2027-01-21.json", folder.as_saved(around_dawn(drafts, none, 0)))
+    program = open(date)
+    press(program, "", " {flagged.size} flagged")
+    press(program, if day == 0 { "[s" } else { "s" }, notice)
   })
 }
 
