@@ -8,7 +8,7 @@
 - **What about a film that was made in Spanish?** It's neither dubbed nor subtitled, so there's a third version, ESP, with a promise of its own.
 
 ## Rules that must always hold
-1. A suggested start always leaves time for the previous film to end and for a free crew to clean, and leaves the same for the film that follows.
+1. A suggested start always leaves time for the previous film to end and for a free crew to clean, and leaves the same for the film that follows, even if that film is in another week.
 2. Taking a suggestion never makes a clash or a crowd somewhere else, and no nearer start would have done.
 3. No crew is sent to two screens at once. A cleaning that would meet another film is marked "too late" in the crew's round. No screen waits while a crew is free for long enough to clean it.
 4. Every clash, and every crowd that's too large for the lobby, is flagged.
@@ -30,7 +30,10 @@
 - In a name that's entered, each run of spaces, tabs or control characters becomes one space.
 - Lengths are at most a day, and counts at most 99,999.
 - A week with no file starts with the house rules, screens and films of the latest earlier week, and no promises or showings. It gets a file at its first change.
-- Each week is checked alone, so Wednesday night isn't compared with the next week's Thursday morning. Changes of the clock aren't allowed for.
-- Only one copy of the program can have a folder open. A damaged file is refused, and left as it is.
+- A week is checked against the saved weeks just before and after it. Their showings keep their own lengths, and share the open week's crews and lobby. Only the open week's showings are flagged, moved, counted or exported.
+- A screen in another week is the one with the same name, or else one in the same position that has been renamed.
+- Crews are numbered afresh for each week, so one that's still cleaning on Thursday morning may have another number in the new week.
+- Changes of the clock aren't allowed for.
+- Only one copy of the program can have a folder open. A damaged file is refused, and left as it is. The weeks just before and after it can't be opened until it's mended or moved away.
 - A save that fails is shown and tried again, even if the change has since been undone. If it still fails at the end, the week is printed, and the exit code is 1.
 - Undo goes back as far as the start of this run.

@@ -2,6 +2,7 @@
 import ./calendar { Day, Thursday, Time, days_per_week }
 import ./entry { Subject }
 import ./form { Form, Label }
+import ./neighbors { Neighbors }
 import ./plan { Plan }
 import ./suggest { Advice, step_minutes }
 import ./week { Showing, Week, is_moved, is_removed }
@@ -48,10 +49,13 @@ pub type App {
   // Neither is ever out of date.
   claim @flagged == @plan.flagged() and @advice == advice_at(@plan, @place)
 
-pub fn App.new(first_date: Thursday, take week: Week) -> App {
-  claim result.plan.week == old week
+  // No change to this week loses sight of the weeks before and after.
+  claim every method { @plan.neighbors == old @plan.neighbors }
 
-  plan = Frozen.of(Plan.new(week))
+pub fn App.new(first_date: Thursday, take week: Week, take neighbors: Neighbors) -> App {
+  claim result.plan.week == old week and result.plan.neighbors == old neighbors
+
+  plan = Frozen.of(Plan.new(week, neighbors))
   App { first_date, flagged: Frozen.of(plan.flagged()), advice: advice_at(plan, Place {}), plan }
 }
 
@@ -136,7 +140,7 @@ fn App.change_to(edit self, take week: Week) {
 fn App.restore(edit self, take week: Week, place: Place) {
   claim @plan.week == old week and @past == old @past
 
-  @plan = Frozen.of(Plan.new(week))
+  @plan = Frozen.of(Plan.new(week, copy @plan.neighbors))
   @flagged = Frozen.of(@plan.flagged())
   @place = nearest_place(@plan.week, place)
   @advice = advice_at(@plan, @place)

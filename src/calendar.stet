@@ -3,6 +3,7 @@ import time { Date }
 
 pub const minutes_per_day = 24 * 60
 pub const days_per_week = 7
+pub const minutes_per_week = days_per_week * minutes_per_day
 
 // The first and last minutes of a business day.
 pub const day_opens = 6 * 60

@@ -2,8 +2,9 @@
 import io
 import json
 import time { Date }
-import ./calendar { Thursday }
+import ./calendar { Thursday, days_per_week }
 import ./listings
+import ./neighbors { Neighbors }
 import ./plan { Plan }
 import ./week { Week }
 
@@ -11,13 +12,29 @@ pub data Unreadable { first_date: Date, reason: LogLine }
 
 // A week that has no file yet starts from the latest one before it.
 pub fn load(folder: Path, first_date: Thursday) -> Week {
-  dates = io.list_names(folder).filter_map(name => Date.parse(try name.strip_suffix(".json")))
-  latest = dates.filter(date => date <= first_date).max() else return Week.new()
-  saved = json.decode_saved<Week>(io.read("{folder}/{latest}.json")) catch e {
-    fail Unreadable { first_date: latest, reason: "{e}" }
+  latest = saved_dates(folder).filter(date => date <= first_date).max() else return Week.new()
+  saved = read_week(folder, latest)
+  if latest == first_date { saved } else { saved.carried_over() }
+}
+
+pub fn load_neighbors(folder: Path, first_date: Thursday) -> Neighbors {
+  var found = Neighbors {}
+  for date in saved_dates(folder) {
+    if date.plus_days(days_per_week) == first_date { found.before = read_week(folder, date) }
+    if first_date.plus_days(days_per_week) == date { found.after = read_week(folder, date) }
   }
 
-  if latest == first_date { saved } else { saved.carried_over() }
+  found
+}
+
+fn saved_dates(folder: Path) -> List<Date> {
+  io.list_names(folder).filter_map(name => Date.parse(try name.strip_suffix(".json")))
+}
+
+fn read_week(folder: Path, first_date: Date) -> Week {
+  json.decode_saved<Week>(io.read("{folder}/{first_date}.json")) catch e {
+    fail Unreadable { first_date, reason: "{e}" }
+  }
 }
 
 pub fn save(folder: Path, first_date: Thursday, week: Week) {

@@ -34,6 +34,14 @@ test "a week is its own file, or else starts from the latest before it" {
   expect load("cine", Date { year: 2027, month: 2, day: 4 }) == later.carried_over()
 }
 
+test "a week's neighbors are the weeks just before and after it, if they have files" {
+  later = cinema_with([showing(0, "12:00")])
+  save("cine", Date { year: 2027, month: 1, day: 28 }, later)
+  expect load_neighbors("cine", first_date) == Neighbors {}
+  expect load_neighbors("cine", Date { year: 2027, month: 1, day: 21 })
+    == Neighbors { before: cinema(), after: later }
+}
+
 test "an export leaves the saved week alone" {
   _ = export("cine", first_date, Plan.new(cinema_with([showing(0, "12:00")])))
   expect load("cine", first_date) == cinema()

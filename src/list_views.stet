@@ -84,7 +84,7 @@ pub fn screens(edit app: App) {
 // Each crew's round for the day.
 pub fn crews(app: App) {
   plan = app.plan
-  var round = List.filled_by(plan.slots.size, index => index)
+  var round = List.filled_by(plan.week.showings.size, index => index)
   round.retain(index => plan.week.showings[index].day == app.place.day)
   round.sort_by(index => (plan.rota[index].crew, plan.rota[index].from))
   if round.is_empty() { return empty("There's nothing to clean on this day.") }

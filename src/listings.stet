@@ -22,13 +22,13 @@ fn running_order(plan: Plan) -> List<Int> {
     plan.slots[result[at - 1]].start <= plan.slots[result[at]].start
   }
 
-  var order = List.filled_by(plan.slots.size, index => index)
+  var order = List.filled_by(plan.week.showings.size, index => index)
   order.sort_by(index => (plan.slots[index].start, plan.slots[index].screen))
   order
 }
 
 fn csv_row(plan: Plan, first_date: Thursday, index: Size) -> List<Text> {
-  require index < plan.slots.size
+  require index < plan.week.showings.size
 
   // Its business day is the one that it was entered for, and after midnight its date is the next.
   spec entered = plan.week.showings[index]

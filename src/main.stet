@@ -128,8 +128,12 @@ fn lock_folder(path: Path) -> io.Lock {
   }
 }
 
-fn load(path: Path, first_date: Thursday) -> Week {
-  folder.load(path, first_date) catch e {
+fn load(path: Path, first_date: Thursday) -> App {
+  App.new(
+    first_date,
+    folder.load(path, first_date),
+    folder.load_neighbors(path, first_date),
+  ) catch e {
     message: LogLine = match e {
       io.Error(problem) => "can't read the week: {problem}"
       folder.Unreadable(file) => "the file for {file.first_date} isn't valid: {file.reason}"
@@ -142,8 +146,8 @@ fn load(path: Path, first_date: Thursday) -> Week {
 fn run(options: Options) -> ui.Ending {
   (path, first_date) = (options.folder.path(), chosen_week(options))
   _lock = lock_folder(path)
-  week = load(path, first_date)
-  var state = State { app: App.new(first_date, week), saved: week }
+  app = load(path, first_date)
+  var state = State { app, saved: app.plan.week }
   ending = run_on_screen(path, edit state) catch e {
     save_or_print(path, edit state)
     fail Failure { message: "can't use the terminal: {e}" }

@@ -209,7 +209,10 @@ test "a damaged week is refused, and isn't saved over" with scenarios {
     folder.as_saved(cinema_with([showing(0, "12:00"), showing(0, "12:05")])).replace(good, bad)
   with_saved_week(cinema(), () => {
     write_file(week_file, damaged)
-    expect_failure(start(), "the file for 2027-01-14 isn't valid")
+    expect_failure(
+      start(each("2027-01-14", "2027-01-07", "2027-01-21")),
+      "the file for 2027-01-14 isn't valid",
+    )
     expect read_file(week_file) == damaged
   })
 }

@@ -2,26 +2,29 @@
 import ./clashes { Clash, stay_apart }
 import ./crews { Cleaning }
 import ./lobby
+import ./neighbors { Neighbors }
 import ./timeline { Slot }
 import ./week { Week }
 
-// Each list has an item for each showing.
+// Each list has an item for each of the week's showings, and then for those of its neighbors.
 pub type Plan {
   pub readonly week: Week,
+  pub readonly neighbors: Neighbors,
   pub readonly slots: List<Slot>,
   pub readonly rota: List<Cleaning>,
 }
-  claim @slots.size == @week.showings.size and @rota.size == @slots.size
-  claim @slots == timeline.slots_of(@week) and @rota == crews.assign(@slots, @week.house.crews)
+  claim @slots.size >= @week.showings.size and @rota.size == @slots.size
+  claim @slots == timeline.slots_of(@week) + @neighbors.slots(@week.screens)
+  claim @rota == crews.assign(@slots, @week.house.crews)
 
-pub fn Plan.new(take week: Week) -> Plan {
-  claim result.week == old week
+pub fn Plan.new(take week: Week, take neighbors: Neighbors = Neighbors {}) -> Plan {
+  claim result.week == old week and result.neighbors == old neighbors
   claim terminates
   claim never panics
 
-  slots = timeline.slots_of(week)
+  slots = timeline.slots_of(week) + neighbors.slots(week.screens)
   rota = crews.assign(slots, week.house.crews)
-  Plan { week, slots, rota }
+  Plan { week, neighbors, slots, rota }
 }
 
 // What's wrong with a showing. `crowd` is the most people in the lobby, if that's too many.
@@ -70,18 +73,18 @@ pub fn Plan.flags(self, index: Size) -> Flags {
   }
 }
 
-// The positions of the showings that have a flag, in the order that they start.
+// The positions of the week's own showings that have a flag, in the order that they start.
 pub fn Plan.flagged(self) -> List<Size> {
   claim terminates
   claim never panics except [lobby.peak]
-  claim every index in 0..@slots.size {
+  claim every index in 0..@week.showings.size {
     result.has(index) == (@flags(index).clash is not none or @flags(index).crowd is not none)
   }
 
   var found = List<Size>()
-  for index in 0..@slots.size {
+  for index in 0..@week.showings.size {
     // The proof is far quicker with this.
-    invariant every done in 0..@slots.size {
+    invariant every done in 0..@week.showings.size {
       found.has(done) == (done < index and not @flags(done).is_clear())
     }
 

@@ -20,7 +20,7 @@ pub type Advice = move_to(Time) | no_workable_start | audience_too_large
 
 // What to do about a showing's flags, or none if it has none.
 pub fn advice(plan: Plan, index: Size) -> Advice? {
-  require index < plan.slots.size
+  require index < plan.week.showings.size
 
   claim if result is some(:move_to(start)) { nearest_start(plan, index) == some(start) }
   claim if result is some(:no_workable_start) { nearest_start(plan, index) is none }
@@ -48,7 +48,7 @@ pub fn advice(plan: Plan, index: Size) -> Advice? {
 // Of two starts that are equally near, this gives the later, so that nobody who has seen the old
 // time misses the film.
 pub fn nearest_start(plan: Plan, index: Size) -> Time? {
-  require index < plan.slots.size
+  require index < plan.week.showings.size
 
   spec house = plan.week.house
   spec now = plan.week.showings[index].start
@@ -89,11 +89,12 @@ pub fn nearest_start(plan: Plan, index: Size) -> Time? {
 
 // The week's slots, with one showing at another start on its business day.
 fn moved(plan: Plan, index: Size, start: Time) -> List<Slot> {
-  require index < plan.slots.size
+  require index < plan.week.showings.size
 
   spec showings = plan.week.showings
-  claim result.size == showings.size
-  claim every i in 0..result.size {
+  claim result.size == plan.slots.size
+  claim every i in showings.size..result.size { result[i] == plan.slots[i] }
+  claim every i in 0..showings.size {
     describes(
       result[i],
       if i == index { Showing { ..showings[i], start } } else { showings[i] },
@@ -126,7 +127,7 @@ spec fn has_room_in_lobby(house: House, slots: [Slot], index: Int) -> Bool {
 }
 
 fn works(plan: Plan, index: Size, start: Time) -> Bool {
-  require index < plan.slots.size
+  require index < plan.week.showings.size
 
   spec after = moved(plan, index, start)
   claim if crews.assign(after, plan.week.house.crews) returns new_rota {
@@ -196,8 +197,8 @@ fn in_the_way(slots: [Slot], index: Size) -> Size? {
 
 // Wherever such an audience is moved to, it's flagged, and the crowd that it's in is no smaller.
 pub proof fn no_other_start_helps(before: Plan, after: Plan, index: Size, start: Time) {
-  require index < before.slots.size and advice(before, index) is some(:audience_too_large)
-  require is_moved(before.week, after.week, index, start)
+  require index < before.week.showings.size and advice(before, index) is some(:audience_too_large)
+  require is_moved(before.week, after.week, index, start) and after.neighbors == before.neighbors
 
   claim before.flags(index).crowd is some(now)
     and after.flags(index).crowd is some(then)
@@ -206,7 +207,7 @@ pub proof fn no_other_start_helps(before: Plan, after: Plan, index: Size, start:
 
 // The week never refuses a suggested start.
 pub proof fn it_is_not_taken(plan: Plan, index: Size, start: Time) {
-  require index < plan.slots.size and nearest_start(plan, index) == some(start)
+  require index < plan.week.showings.size and nearest_start(plan, index) == some(start)
 
   claim not plan.week.is_taken(index, start)
 }
@@ -229,8 +230,8 @@ pub spec fn is_safe_move(before: Plan, after: Plan, index: Size) -> Bool {
 }
 
 pub proof fn taking_it_is_safe(before: Plan, after: Plan, index: Size, start: Time) {
-  require index < before.slots.size and nearest_start(before, index) == some(start)
-  require is_moved(before.week, after.week, index, start)
+  require index < before.week.showings.size and nearest_start(before, index) == some(start)
+  require is_moved(before.week, after.week, index, start) and after.neighbors == before.neighbors
 
   claim is_safe_move(before, after, index)
 
@@ -245,8 +246,8 @@ pub proof fn taking_it_flags_no_other(
   start: Time,
   other: Size,
 ) {
-  require index < before.slots.size and nearest_start(before, index) == some(start)
-  require is_moved(before.week, after.week, index, start)
+  require index < before.week.showings.size and nearest_start(before, index) == some(start)
+  require is_moved(before.week, after.week, index, start) and after.neighbors == before.neighbors
   require other < before.slots.size and other != index
 
   claim if before.flags(other).clash is none { after.flags(other).clash is none }
@@ -267,7 +268,9 @@ pub proof fn taking_it_flags_no_other(
 
 // The slots that a start is tried on are the ones that the week gets if the showing is moved there.
 proof fn slots_after_move(before: Plan, after: Plan, index: Size, start: Time) {
-  require index < before.slots.size and is_moved(before.week, after.week, index, start)
+  require index < before.week.showings.size
+    and is_moved(before.week, after.week, index, start)
+    and after.neighbors == before.neighbors
 
   claim after.slots == moved(before, index, start)
 }

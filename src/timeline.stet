@@ -3,11 +3,14 @@
 import ./calendar
 import ./week { Capacity, Length, Showing, Week }
 
-// The week's last showing may have a day of trailers, and a film that's a day long.
-pub const last_minute =
-  calendar.day_closes + (calendar.days_per_week + 1) * calendar.minutes_per_day
+// The line has room for the weeks before and after. Their last showing may have a day of trailers,
+// and a film that's a day long.
+const first_minute = -calendar.minutes_per_week
 
-pub type Minute = Int where 0 <= it <= last_minute
+pub const last_minute =
+  calendar.day_closes + 2 * calendar.minutes_per_week + calendar.minutes_per_day
+
+pub type Minute = Int where first_minute <= it <= last_minute
 
 // What the rules need to know about a showing. Its times are minutes of the week.
 pub data Slot {

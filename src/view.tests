@@ -2,6 +2,7 @@
 import ./calendar { Day, Time }
 import ./helpers { Booking, Draft, at, booked, cinema, cinema_with, drafted, first_date, showing }
 import ./listings
+import ./neighbors { Neighbors }
 import ./plan { Plan }
 import ./suggest
 import ./week { Film, House, Promise, Screen, Showing, Version, Week }
@@ -15,8 +16,8 @@ const clear_field = "\x15"
 
 type Desk { app: App, session: ui.Session }
 
-fn Desk.new(week: Week) -> Desk {
-  Desk { app: App.new(first_date, week), session: ui.Session.new((80, 24)) }
+fn Desk.new(week: Week, neighbors: Neighbors = Neighbors {}) -> Desk {
+  Desk { app: App.new(first_date, week, neighbors), session: ui.Session.new((80, 24)) }
 }
 
 fn Desk.frame(edit self) -> tui.Frame {
@@ -72,7 +73,10 @@ test "a film is entered with its length and its promises" {
   expect desk.press("d").contains("No films yet")
 }
 
-fn Desk.paste(edit self, text: Str) { _ = @press("\x1b[200~{text}\x1b[201~") }
+// A terminal doesn't let pasted text hold the mark that ends a paste.
+fn Desk.paste(edit self, text: Str) {
+  _ = @press("\x1b[200~{text.replace("\x1b[201~", " ")}\x1b[201~")
+}
 
 test "a title that's pasted with a tab in it is listed with a space" {
   var desk = Desk.new(cinema_with([showing(0, "12:00")]))
@@ -136,6 +140,46 @@ test "each kind of trouble is marked and explained" {
     .contains("Overlap: the 18:00 plays until 20:00, and the next starts at 19:00.")
   expect desk.press(right + right)
     .contains("No time to clean: it takes 21:00-21:20, and the next starts at 21:10.")
+}
+
+test "a clash with another week says which, on either side" {
+  (start, with_last, with_next) = each(
+    (
+      "06:30",
+      "Overlap: last week's 05:00 plays until 07:00, and the next starts at 06:30.",
+      "Overlap: the 05:00 plays until 07:00, and next week's starts at 06:30.",
+    ),
+    (
+      "07:10",
+      "No time to clean: last week's takes 07:00-07:20, and the next starts at 07:10.",
+      "No time to clean: it takes 07:00-07:20, and next week's starts at 07:10.",
+    ),
+    (
+      "07:30",
+      "No free crew: none can clean last week's until 07:20, too late for the 07:30.",
+      "No free crew: none can clean until 07:20, too late for next week's 07:30.",
+    ),
+  )
+
+  var night = cinema_with([showing(0, "05:00", day: 6), showing(1, "05:00", day: 6)])
+  var morning = cinema_with([showing(0, start), showing(1, "07:20")])
+  (night.house.crews, morning.house.crews) = (1, 1)
+  var later = Desk.new(morning, Neighbors { before: night })
+  expect later.press("+u").contains(with_last)
+  var earlier = Desk.new(night, Neighbors { after: morning })
+  expect earlier.press("[").contains(with_next)
+}
+
+test "another week's showings aren't counted, listed or drawn as this one's" (
+  ours: List<Booking>,
+  theirs: List<Booking>,
+) {
+  var alone = Desk.new(booked(ours))
+  var desk = Desk.new(booked(ours), Neighbors { before: booked(theirs), after: booked(theirs) })
+  expect desk.press("2") == alone.press("2")
+  expect listings.as_csv(desk.app.plan, first_date) == listings.as_csv(alone.app.plan, first_date)
+  expect desk.press("4").count("Sala") == alone.press("4").count("Sala")
+  expect desk.app.flagged.all(index => index < desk.app.plan.week.showings.size)
 }
 
 test "the grid scrolls to the cursor, and points to trouble that's out of sight" {

@@ -8,7 +8,7 @@ pub fn span(from: Int, until: Int) -> Text { "{clock_text(from)}-{clock_text(unt
 
 // Such as "Sala 1, Thu 14 00:30 (early Fri 15): Río Bravo, DOB".
 pub fn headline(plan: Plan, first_date: Thursday, index: Size) -> Text {
-  require index < plan.slots.size
+  require index < plan.week.showings.size
 
   showing = plan.week.showings[index]
   film = plan.week.films[showing.film]
@@ -43,10 +43,23 @@ pub fn clash(plan: Plan, index: Size, found: Clash) -> Text {
   }
 
   (first, next) = (plan.slots[earlier], clock_text(plan.slots[later].start))
+  is_last_weeks = earlier >= plan.week.showings.size
+  is_next_weeks = later >= plan.week.showings.size
+  the_next = if is_next_weeks { "next week's" } else { "the next" }
   match found.cause {
-    :still_playing => "Overlap: the {clock_text(first.start)} plays until {clock_text(first.end)}, and the next starts at {next}."
-    :no_time_to_clean => "No time to clean: it takes {span(first.end, first.end + first.cleaning_minutes)}, and the next starts at {next}."
-    :no_free_crew => "No free crew: none can clean until {clock_text(plan.rota[earlier].from)}, too late for the {next}."
+    :still_playing => {
+      whose = if is_last_weeks { "last week's" } else { "the" }
+      "Overlap: {whose} {clock_text(first.start)} plays until {clock_text(first.end)}, and {the_next} starts at {next}."
+    }
+    :no_time_to_clean => {
+      which = if is_last_weeks { "last week's" } else { "it" }
+      "No time to clean: {which} takes {span(first.end, first.end + first.cleaning_minutes)}, and {the_next} starts at {next}."
+    }
+    :no_free_crew => {
+      what = if is_last_weeks { "clean last week's" } else { "clean" }
+      whose = if is_next_weeks { "next week's" } else { "the" }
+      "No free crew: none can {what} until {clock_text(plan.rota[earlier].from)}, too late for {whose} {next}."
+    }
   }
 }
 
