@@ -10,7 +10,7 @@ A full-screen terminal program for preparing a cinema's week. Enter the screens,
 
 That opens a sample Thursday with some trouble in it. Press `n` to go to the next flag and `s` to take its suggestion if it has one, until none are left. Then `c`, `a`, Enter copies the day to all the others, `2` shows the promises, and `x` exports.
 
-For your own cinema, name a new folder, as in `tmp/main tmp/mi-cine`. A week runs from Thursday to Wednesday, and without `--week` you get the coming one. Each change is saved in the folder within a moment. The terminal should be at least 80 by 24.
+For your own cinema, name a new folder, as in `tmp/main tmp/mi-cine`. A week runs from Thursday to Wednesday, and without `--week` you get the coming one. Each change is saved in the folder within a moment, and the week is checked against those saved just before and after it. The terminal should be at least 80 by 24.
 
 | Key | What it does |
 |-|-|
@@ -36,9 +36,11 @@ These hold for any week. Working out the plan, the flags and a suggestion always
 - A showing ends after its trailers and its film. It gets a crew for the screen's whole cleaning time, once the film is over, and no crew is in two places at once.
 - No screen waits while any crew has a gap that's long enough to clean it sooner. So "No free crew" means that the screen could be cleaned in time, but no crew has room for it among its other cleanings. That doesn't say that those are in the best order.
 - A showing is flagged exactly when it and another on its screen have no such cleaning between them, or the lobby is over capacity while its audience waits. The flag has its worst clash, with the right cause, and the largest crowd that it's in.
+- A cleaning that isn't found to be too late has its screen empty throughout. Drawing that mark is only tested.
 
 **Suggestions**
 - Moving a showing to its suggested start leaves time, on both sides, for the earlier film to end and a free crew to clean. It makes no new clash on any screen, and flags no other showing that was clear. Its audience then fits in the lobby, or has it to itself if it's too large alone.
+- That includes the showings of the weeks before and after, on the screen with the same name. No week is opened without reading those two. Finding their files, and knowing a screen that has been renamed, are only tested.
 - No nearer five-minute start within the house's hours would do that, with the crews assigned as this program assigns them. Of two that are as near, it's the later.
 - Every flagged showing is offered such a start if there's one, with one exception. If it has no clash, and its audience overfills the lobby with nobody else there, it gets "No other start would help". It would be flagged at any start, in a crowd at least as large.
 - The flags and the advice that the interface holds are never out of date. Taking the suggestion moves the selected showing to that start, changes nothing else in the week, and is never refused. The proof stops short of the key press and the drawing.
@@ -61,7 +63,8 @@ These hold for any week. Working out the plan, the flags and a suggestion always
 
 - The keys, the forms and what's drawn, including reading typed times, the wording and mark for each kind of clash, the strips, the export's warning, and that undo goes back a change at a time. Random typed edits, copies and undos are compared with a plain list of showings and its number owed.
 - The text of the listings, which is read back for random weeks.
-- Saving and loading, under crashes, a full disk and a second copy of the program.
+- That the night between two weeks gets the same flags and suggestions as any other night.
+- Saving and loading, under crashes, a full disk, a failure at each step of a save, and a second copy of the program.
 - The order in which crews take screens. For five screens that empty together, it's compared with trying every order. The search has a limit, so a much larger rush can be flagged though some order would get through it. In a rush that can't be done, more showings may be flagged than need be.
 
 ## What's checked as it runs

@@ -31,6 +31,9 @@ claim never uses io.save except [folder.save, folder.export]
 // Nothing is saved if the folder couldn't be locked, or the week couldn't be read.
 claim before folder.save(_, _, _) { io.lock returned _ and folder.load returned _ }
 
+// No week is opened without the ones before and after it.
+claim before App.new(date, _, neighbors) { folder.load_neighbors(_, date) returned neighbors }
+
 // Plans a cinema's week of showings.
 data Options {
   folder: cli.File,  // where the cinema's weeks are kept

@@ -3,9 +3,10 @@ import ./calendar { Time }
 import ./clashes { is_clash, stay_apart }
 import ./crews { Cleaning }
 import ./lobby
+import ./neighbors { Side }
 import ./plan { Plan }
 import ./timeline { Slot, describes }
-import ./week { House, Showing, is_moved }
+import ./week { House, Showing, Week, is_moved }
 
 // Listings go by five minutes.
 pub const step_minutes = 5
@@ -238,7 +239,42 @@ pub proof fn taking_it_is_safe(before: Plan, after: Plan, index: Size, start: Ti
   slots_after_move(before, after, index, start)
 }
 
-// Nor does it put a flag on any showing that had none, whether for a clash or for the lobby.
+// It leaves time to clean between this showing and any on its screen in the week before or after.
+pub proof fn it_allows_for_neighbors(plan: Plan, index: Size, start: Time, side: Side, at: Size) {
+  spec other = if side < 0 { plan.neighbors.before } else { plan.neighbors.after }
+
+  require index < plan.week.showings.size and nearest_start(plan, index) == some(start)
+  require at < other.showings.size
+  require neighbors.same_screen(plan.week.screens, other.screens, other.showings[at].screen)
+    == plan.week.showings[index].screen
+
+  spec ours = Showing { ..plan.week.showings[index], start }
+  spec theirs = other.showings[at]
+  spec gap = ((side * 7 + theirs.day - ours.day) * 24 * 60) + theirs.start - start
+  claim if plan.neighbors.slots(plan.week.screens) returns _ {
+    gap >= turnaround(plan.week, ours) or -gap >= turnaround(other, theirs)
+  }
+
+  spec seen = neighbors.seen_from(plan.week.screens, other, side)[at]
+  spec around = plan.neighbors.slots(plan.week.screens)
+  spec slots = moved(plan, index, start)
+  prove describes(timeline.slots_of(other)[at], theirs, other)
+  prove describes(slots[index], ours, plan.week)
+  if around.find(seen) is some(position) {
+    spec found = plan.week.showings.size + position
+    prove slots[found] == seen
+    prove stay_apart(slots, crews.assign(slots, plan.week.house.crews), index, found)
+  }
+}
+
+// From a showing's start until its screen could be clean.
+spec fn turnaround(week: Week, showing: Showing) -> Int {
+  week.house.trailer_minutes
+    + week.films[showing.film].minutes
+    + week.screens[showing.screen].cleaning_minutes
+}
+
+// It doesn't put a flag on any showing that had none, whether for a clash or for the lobby.
 pub proof fn taking_it_flags_no_other(
   before: Plan,
   after: Plan,
