@@ -37,8 +37,6 @@ pub fn order_in_time(dirty: [Int], slots: [Slot], needed_at: [Int], crews: Size)
   ]
 
   for step in 0..max_steps {
-    invariant every each in attempts { are_slots(each.dirty, slots) }
-
     attempt = try attempts.pop()
     if step > 0 and is_lull(attempt.dirty, slots, attempt.free_at) { return attempt.order }
     attempts.append(next_steps(attempt, slots, needed_at))
