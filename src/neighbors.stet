@@ -6,23 +6,34 @@ import ./week { Screen, Week }
 // A week that has no file is empty.
 pub data Neighbors { before: Week = Week.new(), after: Week = Week.new() }
 
-// No cleaning and no wait in the lobby is longer than a day, so a showing that ended a day before
-// this week opened is of no concern to it.
-const long_ago = calendar.day_opens - minutes_per_day
-
 // Which week a neighbor is, counting from this one.
 pub type Side = Int where it == -1 or it == 1
 
-// Their showings, on the timeline of a week that has these screens.
-pub fn Neighbors.slots(self, screens: [Screen]) -> List<Slot> {
-  claim every slot in seen_from(screens, @before, -1) {
+// Those of their showings that come within a day of the week, on its timeline. No cleaning and no
+// wait in the lobby is longer than that, and the rest would slow down every suggestion.
+pub fn Neighbors.slots(self, week: Week) -> List<Slot> {
+  claim every slot in seen_from(week.screens, @before, -1) {
     result.has(slot) or slot.end + 24 * 60 <= 6 * 60
   }
 
-  claim every slot in seen_from(screens, @after, 1) { result.has(slot) }
+  claim every slot in seen_from(week.screens, @after, 1) {
+    result.has(slot) or slot.start - 24 * 60 >= latest_close(week)
+  }
 
-  seen_from(screens, @before, -1).filter(slot => slot.end > long_ago)
-    + seen_from(screens, @after, 1)
+  (from, until) = (calendar.day_opens - minutes_per_day, latest_close(week) + minutes_per_day)
+  seen_from(week.screens, @before, -1).filter(slot => slot.end > from)
+    + seen_from(week.screens, @after, 1).filter(slot => slot.start < until)
+}
+
+// Wherever the week's showings are put, every screen could be clean by this minute.
+fn latest_close(week: Week) -> Int {
+  longest_film = week.films.map(film => film.minutes).max() else 0
+  longest_cleaning = week.screens.map(screen => screen.cleaning_minutes).max() else 0
+  calendar.day_opens
+    + minutes_per_week
+    + week.house.trailer_minutes
+    + longest_film
+    + longest_cleaning
 }
 
 pub fn seen_from(screens: [Screen], other: Week, side: Side) -> List<Slot> {

@@ -14,7 +14,7 @@ pub type Plan {
   pub readonly rota: List<Cleaning>,
 }
   claim @slots.size >= @week.showings.size and @rota.size == @slots.size
-  claim @slots == timeline.slots_of(@week) + @neighbors.slots(@week.screens)
+  claim @slots == timeline.slots_of(@week) + @neighbors.slots(@week)
   claim @rota == crews.assign(@slots, @week.house.crews)
 
 pub fn Plan.new(take week: Week, take neighbors: Neighbors = Neighbors {}) -> Plan {
@@ -22,7 +22,7 @@ pub fn Plan.new(take week: Week, take neighbors: Neighbors = Neighbors {}) -> Pl
   claim terminates
   claim never panics
 
-  slots = timeline.slots_of(week) + neighbors.slots(week.screens)
+  slots = timeline.slots_of(week) + neighbors.slots(week)
   rota = crews.assign(slots, week.house.crews)
   Plan { week, neighbors, slots, rota }
 }

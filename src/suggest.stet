@@ -251,12 +251,12 @@ pub proof fn it_allows_for_neighbors(plan: Plan, index: Size, start: Time, side:
   spec ours = Showing { ..plan.week.showings[index], start }
   spec theirs = other.showings[at]
   spec gap = ((side * 7 + theirs.day - ours.day) * 24 * 60) + theirs.start - start
-  claim if plan.neighbors.slots(plan.week.screens) returns _ {
+  claim if plan.neighbors.slots(plan.week) returns _ {
     gap >= turnaround(plan.week, ours) or -gap >= turnaround(other, theirs)
   }
 
   spec seen = neighbors.seen_from(plan.week.screens, other, side)[at]
-  spec around = plan.neighbors.slots(plan.week.screens)
+  spec around = plan.neighbors.slots(plan.week)
   spec slots = moved(plan, index, start)
   prove describes(timeline.slots_of(other)[at], theirs, other)
   prove describes(slots[index], ours, plan.week)

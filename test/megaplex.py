@@ -17,6 +17,7 @@ import time
 
 SCREENS = int(sys.argv[1]) if len(sys.argv) > 1 else 40
 SAVED = "cine/2027-01-14.json"
+NEIGHBORS = ["cine/2027-01-07.json", "cine/2027-01-21.json"]
 
 
 def make_week(crews):
@@ -37,8 +38,9 @@ def make_week(crews):
 def run(week, keys):
     """Types the keys, which end with q, and returns the week that was saved."""
     os.makedirs("cine", exist_ok=True)
-    with open(SAVED, "w") as file:
-        json.dump(week, file)
+    for path in [SAVED, *NEIGHBORS]:
+        with open(path, "w") as file:
+            json.dump(week, file)
 
     ours, theirs = pty.openpty()
     fcntl.ioctl(theirs, termios.TIOCSWINSZ, struct.pack("HHHH", 50, 160, 0, 0))
