@@ -6,6 +6,9 @@
 - **Does a showing that clashes count toward its promise?** Here it does, since it's flagged until it's moved or deleted.
 - **Which language should the interface be in?** It's in English, like the spec, and only the public listings are in Spanish.
 - **What about a film that was made in Spanish?** It's neither dubbed nor subtitled, so there's a third version, ESP, with a promise of its own.
+- **Do any cinemas change their clocks?** Most of Mexico doesn't, and here no day is longer or shorter than 24 hours. In a border city such as Tijuana, a film that plays through 02:00 on the night that the clocks go forward ends an hour later than the grid says, so a start suggested for later that night may be too early. Allowing for it would take a time zone for each cinema.
+- **Are weeks' files edited by hand, or written by another system?** Here only the forms refuse a name that's taken. If a file has two screens called "Sala 1", they're two screens, and their showings never clash. The alternative is to refuse such a file, which then couldn't be mended in the program.
+- **Should a damaged week keep the weeks beside it from opening?** Here it does, since a suggestion could run into one of its films. The alternative is to open them with a warning.
 
 ## Rules that must always hold
 1. A suggested start always leaves time for the previous film to end and for a free crew to clean, and leaves the same for the film that follows, even if that film is in another week.
@@ -30,10 +33,9 @@
 - In a name that's entered, each run of spaces, tabs or control characters becomes one space.
 - Lengths are at most a day, and counts at most 99,999.
 - A week with no file starts with the house rules, screens and films of the latest earlier week, and no promises or showings. It gets a file at its first change.
-- A week is checked against the saved weeks just before and after it. Their showings keep their own lengths, and share the open week's crews and lobby. Only the open week's showings are flagged, moved, counted or exported.
+- A week is checked against the saved weeks just before and after it. Those of their showings that come within a day of it keep their own lengths, and share the open week's crews and lobby. Only the open week's showings are flagged, moved, counted or exported.
 - A screen in another week is the one with the same name, or else one in the same position that has been renamed.
 - Crews are numbered afresh for each week, so one that's still cleaning on Thursday morning may have another number in the new week.
-- Changes of the clock aren't allowed for.
-- Only one copy of the program can have a folder open. A damaged file is refused, and left as it is. The weeks just before and after it can't be opened until it's mended or moved away.
+- Only one copy of the program can have a folder open. A damaged file is refused, and left as it is.
 - A save that fails is shown and tried again, even if the change has since been undone. If it still fails at the end, the week is printed, and the exit code is 1.
 - Undo goes back as far as the start of this run.

@@ -30,7 +30,7 @@ In the grid, `#2` is the crew that cleans after a showing. `X` marks an overlap 
 
 ## What's proved
 
-These hold for any week. Working out the plan, the flags and a suggestion always finishes, and doesn't panic. That leaves out the function that counts the lobby, which trillions of showings could overflow.
+These hold for any week, together with the showings of the weeks before and after that come within a day of it. Working out the plan, the flags and a suggestion always finishes, and doesn't panic. That leaves out the function that counts the lobby, which trillions of showings could overflow.
 
 **Crews and flags**
 - A showing ends after its trailers and its film. It gets a crew for the screen's whole cleaning time, once the film is over, and no crew is in two places at once.
