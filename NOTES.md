@@ -1,14 +1,7 @@
 # Notes
 
 ## Open questions
-- **When does a business day end?** The spec only says that showings after midnight belong to the day before. Here a day runs from 06:00 to 05:59.
-- **May a screen wait for a crew?** Here it may, and it's only a clash if it isn't clean by its next start. It needn't be clean any earlier, so time for seating belongs in the screen's cleaning time.
-- **Does a showing that clashes count toward its promise?** Here it does, since it's flagged until it's moved or deleted.
-- **Which language should the interface be in?** It's in English, like the spec, and only the public listings are in Spanish.
-- **What about a film that was made in Spanish?** It's neither dubbed nor subtitled, so there's a third version, ESP, with a promise of its own.
-- **Do any cinemas change their clocks?** Most of Mexico doesn't, and here no day is longer or shorter than 24 hours. In a border city such as Tijuana, a film that plays through 02:00 on the night that the clocks go forward ends an hour later than the grid says, so a start suggested for later that night may be too early. Allowing for it would take a time zone for each cinema.
-- **Are weeks' files edited by hand, or written by another system?** Here only the forms refuse a name that's taken. If a file has two screens called "Sala 1", they're two screens, and their showings never clash. The alternative is to refuse such a file, which then couldn't be mended in the program.
-- **Should a damaged week keep the weeks beside it from opening?** Here it does, since a suggestion could run into one of its films. The alternative is to open them with a warning.
+None.
 
 ## Rules that must always hold
 1. A suggested start always leaves time for the previous film to end and for a free crew to clean, and leaves the same for the film that follows, even if that film is in another week.
@@ -18,17 +11,27 @@
 5. A showing after midnight belongs to the previous business day.
 6. Each showing counts once toward its promise, and only in the right language version.
 7. A saved week is never lost or half written.
+8. A fill only adds showings, of the film, version, screen, days and hours asked for. Every other showing stays as it was.
+9. A fill makes no clash, even with another week, and flags no showing that was clear. A new showing is flagged only if its own audience overfills the lobby.
+10. Filling what's owed never goes past the promise.
 
 ## Other rules
-- A time from 00:00 to 05:59 that's entered for Friday means Friday night. The exported page marks it with `*`, and the CSV gives both dates.
+- A business day runs from 06:00 to 05:59. A time from 00:00 to 05:59 that's entered for Friday means Friday night. The exported page marks it with `*`, and the CSV gives both dates.
 - The week that opens by default is the next to begin, and a week begins at 06:00 on Thursday.
 - A showing's start is when its trailers begin.
+- The interface is in English, and only the public listings are in Spanish.
+- A film that was made in Spanish has a third version, ESP, with a promise of its own.
+- A screen may wait for a crew, and it's only a clash if it isn't clean by its next start. So time for seating belongs in the screen's cleaning time.
 - Crews are alike, work all hours and take no time to walk. The one that has been free longest goes next. Through each rush, which lasts until they're all free again, they take the screens in an order that has them all ready in time. If none is found, each takes the dirty screen that's needed soonest, and holds off for a film that's about to end only if that gets both ready. A crew that's waiting cleans any screen that it has time for.
 - An audience is the screen's seats times the showing's expected percentage, rounded up. All of it is in the lobby for the house's waiting time before the start. People who are leaving aren't counted.
 - Both showings in a clash are flagged, and so is every showing whose audience is in a crowd.
 - A suggestion moves one showing, on its own screen and business day. Of two starts that are as near, it's the later.
 - A showing whose only trouble is that its own audience overfills the lobby is offered no start.
-- A showing that clashes can be entered, saved and exported, and an export warns of what's flagged or owed. Only a second showing on the same screen at the same minute is refused.
+- A fill's form opens on the selected film in the films tab, and in the grid on the first that's owed, or else the first. It has that film's first version that's owed, or else dubbed, the grid's screen, 50%, the whole week, the house's hours and "What's owed". The hours may be set outside the house's, and both ends count. A last day or start that's before the first is refused.
+- A fill adds one showing at a time, to the chosen day with the fewest of that film and version on all screens, or the earliest of those that tie. It gets the earliest five-minute start that's workable, as for a suggestion, and later than any that this fill has added on that day. A day with no such start drops out.
+- "What's owed" stops when the whole week meets that film's promise in that version, and "As many as fit" ignores the promise. Both stop when every day has dropped out.
+- After a fill, the grid has the cursor on the earliest new showing. One line gives the number added, the number still owed, whether "What's owed" ran out of room, and any new showings that are flagged. One undo takes it all back. A fill that adds nothing says that nothing is owed or that there's no room, and leaves nothing to undo.
+- A showing that clashes counts toward its promise. It can be entered, saved and exported, and an export warns of what's flagged or owed. Only a second showing on the same screen at the same minute is refused.
 - A film or a screen can't be deleted while it has showings, and two can't have the same name.
 - In a name that's entered, each run of spaces, tabs or control characters becomes one space.
 - Lengths are at most a day, and counts at most 99,999.

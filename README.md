@@ -28,6 +28,12 @@ In a form, a dim value stays unless you type another, and a letter jumps to the 
 
 In the grid, `#2` is the crew that cleans after a showing. `X` marks an overlap or no time to clean, `C` no free crew, and `L` a crowded lobby. The strips below show how full the lobby is and how many crews are busy, with `!` where either is overwhelmed.
 
+## Limits
+
+- **Clock changes aren't allowed for.** Every day has 24 hours. In a border city such as Tijuana, a film that plays through 02:00 on the night that the clocks go forward ends an hour later than the grid says, so a start that the program finds for later that night may be too early.
+- **Only the forms refuse a name that's taken.** If a file is edited by hand to have two screens called "Sala 1", they're two screens, and their showings never clash.
+- **A damaged week's file also keeps the weeks just before and after it from opening,** since their showings could run into its films. Mend the file, or move it out of the folder.
+
 ## What's proved
 
 These hold for any week, together with the showings of the weeks before and after that come within a day of it. Working out the plan, the flags and a suggestion always finishes, and doesn't panic. That leaves out the function that counts the lobby, which trillions of showings could overflow.
