@@ -4,8 +4,9 @@ import ./entry { Subject }
 import ./form { Form, Label }
 import ./neighbors { Neighbors }
 import ./plan { Plan }
-import ./suggest { Advice, step_minutes }
+import ./suggest { Advice }
 import ./week { Showing, Week, is_moved, is_removed }
+import ./workable { step_minutes }
 
 const usual_percent_full = 50
 

@@ -1,15 +1,13 @@
 // Finds the nearest workable start for a showing, leaving every other showing where it is.
 import ./calendar { Time }
-import ./clashes { is_clash, stay_apart }
+import ./clashes { stay_apart }
 import ./crews { Cleaning }
 import ./lobby
 import ./neighbors { Side }
 import ./plan { Plan }
 import ./timeline { Slot, describes }
 import ./week { House, Showing, Week, is_moved }
-
-// Listings go by five minutes.
-pub const step_minutes = 5
+import ./workable { has_room_in_lobby, is_workable, step_minutes }
 
 fn may_be_offered(house: House, start: Int) -> Bool {
   claim result == (house.first_start <= start <= house.last_start and start % 5 == 0)
@@ -119,14 +117,6 @@ spec fn adds_no_clash(plan: Plan, slots: [Slot], rota: [Cleaning], index: Int) -
   }
 }
 
-// An audience that's too large for the lobby by itself has to have it to itself.
-spec fn has_room_in_lobby(house: House, slots: [Slot], index: Int) -> Bool {
-  every minute in slots[index].start - house.arrival_minutes..slots[index].start {
-    lobby.headcount(slots, house.arrival_minutes, minute)
-      <= max(house.lobby_capacity, slots[index].people)
-  }
-}
-
 fn works(plan: Plan, index: Size, start: Time) -> Bool {
   require index < plan.week.showings.size
 
@@ -137,63 +127,7 @@ fn works(plan: Plan, index: Size, start: Time) -> Bool {
         and adds_no_clash(plan, after, new_rota, index))
   }
 
-  house = plan.week.house
-  slots = moved(plan, index, start)
-
-  // These two are much quicker than assigning the crews again, and rule out most starts.
-  if in_the_way(slots, index) is some(other) {
-    prove if crews.assign(slots, house.crews) returns any_rota {
-      not stay_apart(slots, any_rota, index, other)
-    }
-
-    return false
-  }
-
-  crowd = lobby.crowd_at(slots, house.arrival_minutes, index)
-  if crowd > max(house.lobby_capacity, slots[index].people) { return false }
-
-  rota = crews.assign(slots, house.crews)
-  clashes.clash_of(slots, rota, index) is none and not delays_into_clash(plan, slots, rota)
-}
-
-// Whether a screen is now cleaned too late for a showing that it used to be ready for.
-fn delays_into_clash(plan: Plan, slots: [Slot], rota: [Cleaning]) -> Bool {
-  require slots.size == plan.slots.size and rota.size == slots.size
-
-  claim result == any a in 0..slots.size {
-    rota[a].until > plan.rota[a].until and any b in 0..slots.size {
-      stay_apart(plan.slots, plan.rota, a, b) and not stay_apart(slots, rota, a, b)
-    }
-  }
-
-  for delayed in 0..slots.size {
-    if rota[delayed].until <= plan.rota[delayed].until { continue }
-    for other in 0..slots.size {
-      if is_clash(slots, rota, delayed, other)
-          and not is_clash(plan.slots, plan.rota, delayed, other) {
-        return true
-      }
-    }
-  }
-
-  false
-}
-
-// A showing that this one would clash with even if a crew were always free.
-fn in_the_way(slots: [Slot], index: Size) -> Size? {
-  require index < slots.size
-
-  slot = slots[index]
-  for at, other in slots {
-    if at != index
-        and other.screen == slot.screen
-        and slot.start < other.end + other.cleaning_minutes
-        and other.start < slot.end + slot.cleaning_minutes {
-      return at
-    }
-  }
-
-  none
+  is_workable(plan.week.house, moved(plan, index, start), index, plan.rota)
 }
 
 // Wherever such an audience is moved to, it's flagged, and the crowd that it's in is no smaller.
