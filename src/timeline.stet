@@ -39,7 +39,7 @@ pub fn slots_of(week: Week) -> List<Slot> {
   week.showings.map(showing => slot_of(week, showing))
 }
 
-fn slot_of(week: Week, showing: Showing) -> Slot {
+pub fn slot_of(week: Week, showing: Showing) -> Slot {
   require showing.screen < week.screens.size and showing.film < week.films.size
 
   screen = week.screens[showing.screen]
