@@ -30,7 +30,7 @@ None.
 - A fill's form opens on the selected film in the films tab, and in the grid on the first that's owed, or else the first. It has that film's first version that's owed, or else dubbed, the grid's screen, 50%, the whole week, the house's hours and "What's owed". The hours may be set outside the house's, and both ends count. A last day or start that's before the first is refused.
 - A fill adds one showing at a time, to the chosen day with the fewest of that film and version on all screens, or the earliest of those that tie. It gets the earliest five-minute start that's workable, as for a suggestion, and later than any that this fill has added on that day. A day with no such start drops out.
 - "What's owed" stops when the whole week meets that film's promise in that version, and "As many as fit" ignores the promise. Both stop when every day has dropped out.
-- After a fill, the grid has the cursor on the earliest new showing. One line gives the number added, the number still owed, whether "What's owed" ran out of room, and any new showings that are flagged. One undo takes it all back. A fill that adds nothing says that nothing is owed or that there's no room, and leaves nothing to undo.
+- After a fill, the grid has the cursor on the earliest new showing. One line gives the number added, the number still owed, whether "What's owed" ran out of room, and any new showings that are flagged. One undo takes it all back. A fill that adds nothing says that nothing is owed or that there's no room, stays in its tab, and leaves nothing to undo.
 - A showing that clashes counts toward its promise. It can be entered, saved and exported, and an export warns of what's flagged or owed. Only a second showing on the same screen at the same minute is refused.
 - A film or a screen can't be deleted while it has showings, and two can't have the same name.
 - In a name that's entered, each run of spaces, tabs or control characters becomes one space.

@@ -17,6 +17,7 @@ For your own cinema, name a new folder, as in `tmp/main tmp/mi-cine`. A week run
 | `1` `2` `3` `4` | The grid, films and promises, screens, or the crews' rounds |
 | arrows, `[` `]` | Move the cursor, or change the day |
 | `a`, `e` or Enter, `d` | Add, edit, delete |
+| `f` | Fill a screen with a film's showings, from the grid or the films |
 | `+` `-` | Move a showing by five minutes |
 | `n`, `s` | Go to the next flag, take the suggested start |
 | `c` | Copy this day over another, or over all the others |

@@ -1,11 +1,14 @@
 // The state of the interface, and what the manager can do to it. Nothing here uses a port.
 import ./calendar { Day, Thursday, Time, days_per_week }
 import ./entry { Subject }
+import ./fill { Request }
 import ./form { Form, Label }
 import ./neighbors { Neighbors }
 import ./plan { Plan }
+import ./promises
 import ./suggest { Advice }
 import ./week { Showing, Week, is_moved, is_removed }
+import ./wording
 import ./workable { step_minutes }
 
 const usual_percent_full = 50
@@ -199,6 +202,49 @@ fn App.likely_showing(self) -> Showing {
   }
 }
 
+pub fn App.open_fill(edit self) {
+  match @place.tab {
+    :screens | :crews => {}
+    :grid | :films if @plan.week.screens.is_empty() => @say("Add a screen first: press 3.")
+    :grid if @plan.week.films.is_empty() => @say("Add a film first: press 2.")
+    :films if @plan.week.films.is_empty() => @say("Add a film first: press a.")
+    :grid => @open(:fill(@likely_fill(promises.first_owed_film(@plan.week) else 0)))
+    :films => @open(:fill(@likely_fill(@place.film)))
+  }
+}
+
+fn App.likely_fill(self, film: Size) -> Request {
+  week = @plan.week
+  Request {
+    film,
+    version: promises.first_owed_version(week, film) else :dubbed,
+    screen: @place.screen,
+    percent_full: usual_percent_full,
+    first_day: 0,
+    last_day: days_per_week - 1,
+    first_start: week.house.first_start,
+    last_start: week.house.last_start,
+    amount: :owed,
+  }
+}
+
+fn App.fill(edit self, request: Request) {
+  require request.film < @plan.week.films.size and request.screen < @plan.week.screens.size
+
+  first_new = @plan.week.showings.size
+  @change_to(fill.filled(@plan, request).week)
+  added = List.filled_by(@plan.week.showings.size - first_new, at => first_new + at)
+  if added.min_by(index => @plan.slots[index].start) is some(earliest) { @go_to_showing(earliest) }
+  @say(
+    wording.fill_outcome(
+      @plan.week,
+      request,
+      added.size,
+      @flagged.count(index => index >= first_new),
+    )
+  )
+}
+
 // The thing that the cursor is on.
 fn App.selection(self) -> Subject? {
   match @place.tab {
@@ -294,7 +340,7 @@ pub fn App.go_to_next_flag(edit self) {
 pub fn App.submit(edit self) -> Label? {
   edit dialog = @dialog else return none
   var week = copy @plan.week
-  entry.apply(edit week, dialog.subject, dialog.form) catch invalid {
+  request = entry.apply(edit week, dialog.subject, dialog.form) catch invalid {
     dialog.error = invalid.message
     return invalid.label
   }
@@ -302,14 +348,14 @@ pub fn App.submit(edit self) -> Label? {
   subject = copy dialog.subject
   is_changed = week != @plan.week
   @dialog = none
-  @change_to(week)
+  if request is some(wanted) { @fill(wanted) } else { @change_to(week) }
   match subject {
     :screen(index) => @go_to(Place { ..@place, screen: index else @plan.week.screens.size - 1 })
     :film(index) => @go_to(Place { ..@place, film: index else @plan.week.films.size - 1 })
     :showing(index, _) => @go_to_showing(index else @plan.week.showings.size - 1)
     :copy_day(_) if is_changed => @say("Copied. Press u to undo.")
     :copy_day(_) => @say("Nothing changed, since the showings were the same.")
-    :house => {}
+    :house | :fill(_) => {}
   }
 
   none

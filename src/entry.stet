@@ -1,11 +1,18 @@
 // The forms with which a manager enters a week, and what each one changes.
-import ./calendar { Day, Thursday, clock_text, days_per_week, minutes_per_day }
-import ./form { Form, Invalid, choice, value, words }
+import ./calendar { Day, Thursday, Time, clock_text, days_per_week, minutes_per_day }
+import ./fill { Amount, Request }
+import ./form { Form, Invalid, Label, choice, value, words }
 import ./week { Film, House, Promise, Screen, Showing, Version, Week, max_count }
 
-// What a form is about. A position is none for something that's being added. A showing's
-// form begins with the values that are given here.
-pub type Subject = screen(Size?) | film(Size?) | showing(Size?, Showing) | house | copy_day(Day)
+// What a form is about. A position is none for something that's being added. A showing's or a
+// fill's form begins with the values that are given here.
+pub type Subject =
+  | screen(Size?)
+  | film(Size?)
+  | showing(Size?, Showing)
+  | house
+  | copy_day(Day)
+  | fill(Request)
 
 pub fn form_for(week: Week, first_date: Thursday, subject: Subject) -> Form {
   match subject {
@@ -14,18 +21,23 @@ pub fn form_for(week: Week, first_date: Thursday, subject: Subject) -> Form {
     :showing(index, showing) => showing_form(week, first_date, index, showing)
     :house => house_form(week.house)
     :copy_day(day) => copy_form(first_date, day)
+    :fill(request) => fill_form(week, first_date, request)
   }
 }
 
-// If this fails, the week is as it was.
-pub fn apply(edit week: Week, subject: Subject, form: Form) {
+// If this fails, the week is as it was. A fill takes more than the week to work out, so it's
+// returned for the caller to make.
+pub fn apply(edit week: Week, subject: Subject, form: Form) -> Request? {
   match subject {
     :screen(index) => apply_screen(edit week, index, form)
     :film(index) => apply_film(edit week, index, form)
     :showing(index, _) => apply_showing(edit week, index, form)
     :house => week.house = read_house(form)
     :copy_day(day) => apply_copy(edit week, day, form)
+    :fill(_) => return read_fill(form)
   }
+
+  none
 }
 
 fn screen_form(week: Week, index: Size?) -> Form {
@@ -133,15 +145,20 @@ fn house_form(house: House) -> Form {
   }
 }
 
-fn read_house(form: Form) -> House {
-  (first_start, last_start) = (form.time(:first_start), form.time(:last_start))
+fn read_hours(form: Form, first: Label, last: Label) -> (Time, Time) {
+  (first_start, last_start) = (form.time(first), form.time(last))
   if first_start > last_start {
     fail Invalid {
-      label: :last_start,
+      label: last,
       message: "The last start is before the first. A day runs from 06:00.",
     }
   }
 
+  (first_start, last_start)
+}
+
+fn read_house(form: Form) -> House {
+  (first_start, last_start) = read_hours(form, :first_start, :last_start)
   House {
     trailer_minutes: form.number(:trailers, 0, minutes_per_day),
     crews: form.number(:crews, 1, max_count),
@@ -167,6 +184,47 @@ fn apply_copy(edit week: Week, from: Day, form: Form) {
   (targets, chosen) = (other_days(from), form.chosen(:target))
   for position, day in targets {
     if chosen == position or chosen == targets.size { week.copy_day(from, day) }
+  }
+}
+
+fn fill_form(week: Week, first_date: Thursday, request: Request) -> Form {
+  Form {
+    title: "Fill a screen",
+    fields: [
+      choice(:film, week.films.map(film => film.title), request.film),
+      choice(:version, Version.all.map(version => "{version.title}"), Int(request.version)),
+      choice(:screen, week.screens.map(screen => screen.name), request.screen),
+      value(:percent_full, "{request.percent_full}"),
+      choice(:first_day, day_names(first_date), request.first_day),
+      choice(:last_day, day_names(first_date), request.last_day),
+      value(:fill_from, clock_text(request.first_start)),
+      value(:fill_until, clock_text(request.last_start)),
+      choice(:amount, Amount.all.map(amount => "{amount.title}"), Int(request.amount)),
+    ],
+  }
+}
+
+fn read_fill(form: Form) -> Request {
+  percent_full = form.number(:percent_full, 1, 100)
+  (first_day, last_day) = (form.chosen(:first_day), form.chosen(:last_day))
+  if first_day > last_day {
+    fail Invalid {
+      label: :last_day,
+      message: "The last day is before the first. A week runs from Thursday.",
+    }
+  }
+
+  (first_start, last_start) = read_hours(form, :fill_from, :fill_until)
+  Request {
+    film: form.chosen(:film),
+    version: Version.all[form.chosen(:version)],
+    screen: form.chosen(:screen),
+    percent_full,
+    first_day,
+    last_day,
+    first_start,
+    last_start,
+    amount: Amount.all[form.chosen(:amount)],
   }
 }
 

@@ -1,6 +1,5 @@
 import ./clashes
 import ./helpers { Cleanings, Draft, at, cinema, cinema_with, cleaned_in, drafted, showing }
-import ./lobby
 import ./neighbors { Neighbors }
 import ./week { Film, Promise, Screen }
 

@@ -25,6 +25,11 @@ pub table Label | text: Str {
   first_start   | "First start to suggest"
   last_start    | "Last start to suggest"
   target        | "Replace the showings of"
+  first_day     | "First day"
+  last_day      | "Last day"
+  fill_from     | "First start"
+  fill_until    | "Last start"
+  amount        | "How many"
 }
 
 pub type Input =

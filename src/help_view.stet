@@ -8,6 +8,7 @@ const keys = [
   ("arrows", "move the cursor"),
   ("[ ]", "the day before or after"),
   ("a e d", "add, edit (or Enter), delete"),
+  ("f", "fill a screen with a film's showings"),
   ("+ -", "move a showing by five minutes"),
   ("n", "go to the next flag"),
   ("s", "take the suggested start"),

@@ -129,3 +129,17 @@ pub fn total_owed(week: Week) -> Int {
   for film in 0..week.films.size { total += owed(week, film) }
   total
 }
+
+pub fn first_owed_film(week: Week) -> Size? {
+  for film in 0..week.films.size {
+    if owed(week, film) > 0 { return film }
+  }
+
+  none
+}
+
+pub fn first_owed_version(week: Week, film: Size) -> Version? {
+  require film < week.films.size
+
+  Version.all.first_where(version => progress(week, film, version).missing() > 0)
+}

@@ -381,6 +381,100 @@ test "a copy that changes nothing doesn't offer an undo, which would take back s
   expect screen.contains("Nothing changed") and not screen.contains("Press u")
 }
 
+// One crew, two screens and one film, with these showings.
+fn cenote(showings: [Showing] = [], dubbed: week.Count = 10) -> Week {
+  var built = Week.new()
+  built.house.crews = 1
+  for number in 1..=2 {
+    built.add_screen(Screen { name: "Sala {number}", seats: 200, cleaning_minutes: 20 })
+  }
+
+  built.add_film(Film { title: "Cenote", minutes: 105, promise: Promise { dubbed, subtitled: 4 } })
+  for each in showings {
+    built.add_showing(each) catch _ { panic("two start together") }
+  }
+
+  built
+}
+
+// The days and starts of the showings that come after this many, earliest first.
+fn Desk.starts_after(self, count: Size) -> Text {
+  @app.plan.week.showings[count..]
+    .sorted_by(each => (each.day, each.start))
+    .map(each => "{weekdays[each.day]} {calendar.clock_text(each.start)}")
+    .join(", ")
+}
+
+const weekdays = ["Thu", "Fri", "Sat", "Sun", "Mon", "Tue", "Wed"]
+
+test "f fills what's owed, and one u takes it all back" {
+  var desk = Desk.new(cenote())
+  var screen = desk.press("f\r")
+  expect screen.contains("Added 10; 0 still owed. Press u to undo.")
+  expect screen.contains("Sala 1, Thu 14 11:00: Cenote, DOB")
+    and screen.contains("0 flagged 4 owed")
+  expect desk.starts_after(0)
+    == "Thu 11:00, Thu 13:20, Fri 11:00, Fri 13:20, Sat 11:00, Sat 13:20, "
+      + "Sun 11:00, Mon 11:00, Tue 11:00, Wed 11:00"
+
+  expect desk.press("f").contains("Version ‹ Subtitled ›")
+  screen = desk.press("\td\r")
+  expect screen.contains("nothing is owed") and not screen.contains("Press u")
+  expect desk.press("u").contains("Undone") and desk.app.plan.week == cenote()
+}
+
+test "a fill needs a screen and a film, and is only in the grid and the films tab" {
+  var desk = Desk.new(Week.new())
+  expect desk.press(each("f", "2f")).contains("Add a screen first: press 3.")
+  expect desk.press("3a\r1f").contains("Add a film first: press 2.")
+  expect desk.press("2f").contains("Add a film first: press a.")
+  _ = desk.press("aRoma\t135\r3f4f")
+  expect desk.app.dialog is none and desk.app.place.tab == :crews
+  expect desk.press("?").contains("f fill a screen with a film's showings")
+}
+
+test "a fill's form opens on what's owed, and on the grid's screen" {
+  var week = cinema_with([showing(0, "12:00"), showing(0, "18:00")])
+  week.house = House { first_start: at("10:10"), last_start: at("01:15") }
+  var desk = Desk.new(week)
+  var screen = desk.press("2{down}1]{down}f")
+  for row in [
+    "Film ‹ Río Bravo ›",
+    "Version ‹ Subtitled ›",
+    "Screen ‹ Sala 2 ›",
+    "Expected % full 50",
+    "First day ‹ Thu 14 Jan ›",
+    "Last day ‹ Wed 20 Jan ›",
+    "First start 10:10",
+    "Last start 01:15",
+    "How many ‹ What's owed ›",
+  ] {
+    expect screen.contains(row)
+  }
+
+  // That meets the first film's promise, and the next fill meets the second's.
+  screen = desk.press("\rf")
+  expect screen.contains("‹ La Niña ›") and screen.contains("‹ In Spanish ›")
+  screen = desk.press("\rf")
+  expect screen.contains("‹ Río Bravo ›") and screen.contains("‹ Dubbed ›")
+  _ = desk.press(escape)
+  screen = desk.press("2f")
+  expect screen.contains("‹ La Niña ›") and screen.contains("‹ Dubbed ›")
+}
+
+test "a fill's days or hours are refused if they end before they begin" {
+  (keys, field, message) = each(
+    ("\t\t\t\t\t\t0100\t2200", "fill_until", "The last start is before the first."),
+    ("\t\t\t\tm\tf", "last_day", "The last day is before the first."),
+    ("\t\t\t\t\t\t2400\t", "fill_from", "First start must be a time"),
+    ("\t\t\t101\t", "percent_full", "Expected % full must be a whole number"),
+  )
+
+  var desk = Desk.new(cenote())
+  expect desk.press("f{keys}\r").contains(message)
+  expect desk.session.focused_name() == field and desk.app.plan.week == cenote()
+}
+
 test "the help lists the keys, and takes none of them while it's open" {
   var desk = Desk.new(cinema_with([showing(0, "12:00")]))
   expect desk.press("?d").contains("take the suggested start")
@@ -402,6 +496,7 @@ const moves = [
   "n",
   "s",
   "c",
+  "f",
   "h",
   "?",
   "+",
@@ -417,6 +512,7 @@ const moves = [
   "a\r",
   "ns",
   "ca\r",
+  "f\r",
   "e0555\r",
   "e0600\r",
   "h1440\t1\t1\t1440\r",
@@ -450,7 +546,7 @@ test "whenever a notice offers an undo, u takes back just what was done" (
   var desk = Desk.new(drafted(drafts))
   for choice in choices.first_items(12) {
     before = desk.app.plan.week
-    keys = ["+", "]", "d", "ns", "c\r", "ca\r", "1", "2d", "3d"]
+    keys = ["+", "]", "d", "ns", "c\r", "ca\r", "f\r", "1", "2d", "3d"]
     if not desk.press(keys[Int(choice) % keys.size]).contains("u to undo") { continue }
     var undone = copy desk.app
     undone.undo()

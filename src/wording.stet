@@ -1,8 +1,11 @@
 // Says in words what the plan holds for a showing.
 import ./calendar { Day, Thursday, Time, clock_text, short_date }
 import ./clashes { Clash }
+import ./fill { Request }
 import ./plan { Plan }
+import ./promises
 import ./suggest { Advice }
+import ./week { Week }
 
 pub fn span(from: Int, until: Int) -> Text { "{clock_text(from)}-{clock_text(until)}" }
 
@@ -81,4 +84,20 @@ pub fn advice(plan: Plan, index: Size, found: Advice) -> Text {
     }
     :audience_too_large => "No other start would help."
   }
+}
+
+// What came of a fill, given the week that it left. With the largest numbers, it takes 79 columns.
+pub fn fill_outcome(week: Week, request: Request, added: Size, flagged: Size) -> Text {
+  owed = promises.progress(week, request.film, request.version).missing()
+  if added == 0 {
+    if not fill.wants_more(week, request) {
+      return "Added 0: nothing is owed in that film and version."
+    }
+
+    return "Added 0: there's no room in those days and hours. {owed} still owed."
+  }
+
+  flags = if flagged > 0 { " ({flagged} flagged)" } else { "" }
+  room = if request.amount == :owed and owed > 0 { ", no room for more" } else { "" }
+  "Added {added}{flags}; {owed} still owed{room}. Press u to undo."
 }
