@@ -44,6 +44,22 @@ pub fn cinema_with(showings: [Showing]) -> Week {
   built
 }
 
+// One crew, two screens and one film, with these showings.
+pub fn cenote(showings: [Showing] = [], dubbed: week.Count = 10) -> Week {
+  var built = Week.new()
+  built.house.crews = 1
+  for number in 1..=2 {
+    built.add_screen(Screen { name: "Sala {number}", seats: 200, cleaning_minutes: 20 })
+  }
+
+  built.add_film(Film { title: "Cenote", minutes: 105, promise: Promise { dubbed, subtitled: 4 } })
+  for each in showings {
+    built.add_showing(each) catch _ { panic("two start together") }
+  }
+
+  built
+}
+
 type ScreenNumber = Int where 0 <= it < 3
 type FiveMinuteMark = Int where 0 <= it < 120
 

@@ -3,7 +3,7 @@ import tasks
 import extra/tui
 import server/scenarios { HostProcess, becomes_true, read_file, start_command, write_file }
 import ./calendar { Day }
-import ./helpers { Draft, at, cinema, cinema_with, drafted, showing }
+import ./helpers { Draft, at, cenote, cinema, cinema_with, drafted, showing }
 import ./plan { Plan }
 import ./suggest
 import ./week { Film, House, Showing }
@@ -118,6 +118,21 @@ test "a suggestion waits for the last film of the week before" with scenarios {
   with_saved_week(cinema_with([showing(0, "13:00"), showing(0, "13:30")]), () => {
     write_file("cine/2027-01-07.json", folder.as_saved(earlier))
     press(open(), "s", "Moved to 15:50.")
+  })
+}
+
+test "a fill waits for the week before, and is saved and exported" with scenarios {
+  var earlier = cenote([showing(0, "01:00", day: 6)])
+  earlier.change_film(0, Film { title: "Maratón", minutes: 600 })
+  with_saved_week(cenote(), () => {
+    write_file("cine/2027-01-07.json", folder.as_saved(earlier))
+    program = open()
+    press(program, "f\t\t\t\t\tf\t1100\t1200\r", "Added 2; 8 still owed")
+    press(program, "x", "Exported")
+    quit(program)
+    expect read_file(week_file)
+      == folder.as_saved(cenote([showing(0, "11:35"), showing(0, "11:00", day: 1)]))
+    expect (read_file("cine/cartelera-2027-01-14.txt") else "").contains("Sala 1  11:35")
   })
 }
 

@@ -1,10 +1,13 @@
 // These tests type at the view, with no terminal.
 import ./calendar { Day, Time }
-import ./helpers { Booking, Draft, at, booked, cinema, cinema_with, drafted, first_date, showing }
+import ./helpers {
+  Booking, Draft, at, booked, cenote, cinema, cinema_with, drafted, first_date, showing,
+}
 import ./listings
 import ./neighbors { Neighbors }
 import ./plan { Plan }
 import ./suggest
+import ./wording
 import ./week { Film, House, Promise, Screen, Showing, Version, Week }
 
 const up = "\x1b[A"
@@ -381,22 +384,6 @@ test "a copy that changes nothing doesn't offer an undo, which would take back s
   expect screen.contains("Nothing changed") and not screen.contains("Press u")
 }
 
-// One crew, two screens and one film, with these showings.
-fn cenote(showings: [Showing] = [], dubbed: week.Count = 10) -> Week {
-  var built = Week.new()
-  built.house.crews = 1
-  for number in 1..=2 {
-    built.add_screen(Screen { name: "Sala {number}", seats: 200, cleaning_minutes: 20 })
-  }
-
-  built.add_film(Film { title: "Cenote", minutes: 105, promise: Promise { dubbed, subtitled: 4 } })
-  for each in showings {
-    built.add_showing(each) catch _ { panic("two start together") }
-  }
-
-  built
-}
-
 // The days and starts of the showings that come after this many, earliest first.
 fn Desk.starts_after(self, count: Size) -> Text {
   @app.plan.week.showings[count..]
@@ -473,6 +460,96 @@ test "a fill's days or hours are refused if they end before they begin" {
   var desk = Desk.new(cenote())
   expect desk.press("f{keys}\r").contains(message)
   expect desk.session.focused_name() == field and desk.app.plan.week == cenote()
+}
+
+// Each field of a fill's form, with the keys to type in it.
+fn fill_keys(
+  version: Str = "",
+  percent_full: Str = "",
+  first_day: Str = "",
+  last_day: Str = "",
+  hours: (Str, Str) = ("", ""),
+  amount: Str = "",
+) -> Text {
+  "f\t{version}\t\t{percent_full}\t{first_day}\t{last_day}\t{hours.0}\t{hours.1}\t{amount}\r"
+}
+
+test "a fill evens out the days, counting that version's showings on every screen" {
+  others = [showing(1, "18:00"), showing(1, "21:00"), showing(1, "18:00", 1, version: :subtitled)]
+  var desk = Desk.new(cenote(others, dubbed: 5))
+  screen = desk.press(fill_keys(last_day: "s", hours: ("1200", "")))
+  expect desk.starts_after(3) == "Fri 12:00, Fri 14:20, Sat 12:00"
+  expect screen.contains("Added 3; 0 still owed.") and screen.contains("Sala 1, Fri 15 12:00")
+}
+
+test "a fill waits for the crew, and says when there's no room for more" {
+  var desk = Desk.new(cenote([showing(1, "11:00"), showing(1, "13:20")]))
+  screen = desk.press(fill_keys(version: "s", last_day: "t", hours: ("1100", "1500")))
+  expect desk.starts_after(2) == "Thu 11:00, Thu 13:40"
+  expect screen.contains("Added 2; 2 still owed, no room for more.")
+    and screen.contains("0 flagged")
+}
+
+test "a fill waits for room in the lobby" {
+  var desk = Desk.new(cenote([Showing { ..showing(1, "11:00"), percent_full: 100 }]))
+  screen = desk.press(fill_keys("s", "60", last_day: "t", hours: ("1100", "1200")))
+  expect desk.starts_after(1) == "Thu 11:20"
+  expect screen.contains("Added 1; 3 still owed") and screen.contains("0 flagged")
+}
+
+test "a fill gives the lobby to an audience that overfills it alone, and says that it's flagged" {
+  var week = cenote([showing(1, "11:00")])
+  week.house.lobby_capacity = 150
+  var desk = Desk.new(week)
+  screen = desk.press(fill_keys("s", "100", last_day: "t", hours: ("1100", "1200")))
+  expect desk.starts_after(1) == "Thu 11:20" and desk.app.flagged[..] == [1]
+  expect screen.contains("Added 1 (1 flagged); 3 still owed, no room for more.")
+}
+
+test "a fill goes past midnight and the house's hours, on the same business day" {
+  var desk = Desk.new(cenote())
+  _ = desk.press(fill_keys(version: "s", first_day: "f", last_day: "f", hours: ("2202", "0100")))
+  expect desk.starts_after(0) == "Fri 22:05, Fri 00:25"
+  expect listings.as_csv(desk.app.plan, first_date).lines()[2]
+    == "2027-01-15,2027-01-16,00:25,02:25,Sala 1,Cenote,SUB"
+}
+
+test "as many as fit ignores the promise, and goes round an old clash" {
+  var desk = Desk.new(cenote([showing(0, "15:00"), showing(0, "16:00")]))
+  screen = desk.press(fill_keys(version: "i", last_day: "t", amount: "a"))
+  expect desk.starts_after(2) == "Thu 11:00, Thu 18:20, Thu 20:40, Thu 23:00"
+  expect desk.app.flagged[..] == [0, 1] and screen.contains("2 flagged 12 owed")
+  expect screen.contains("Added 4; 0 still owed. Press u to undo.")
+}
+
+test "a fill with no room says so, and leaves nothing to undo" {
+  var desk = Desk.new(cenote([showing(0, "12:00")]))
+  (version, amount) = each(("", ""), ("i", "a"))
+  expect desk.press(fill_keys(version, last_day: "t", hours: ("1100", "1400"), amount: amount))
+    .contains("Added 0: there's no room")
+  expect desk.press("u").contains("nothing to undo")
+  _ = desk.press(fill_keys(version, last_day: "t", hours: ("1100", "1420"), amount: amount))
+  expect desk.starts_after(1) == "Thu 14:20"
+}
+
+test "after a fill, the grid has the cursor on the earliest showing, whichever was added first" {
+  var desk = Desk.new(cenote([showing(1, "08:00")]))
+  screen = desk.press("2f\t\t{right}\r")
+  expect desk.app.plan.week.showings[1] == showing(1, "11:00", day: 1)
+  expect screen.contains("Sala 2, Thu 14 11:00: Cenote, DOB")
+}
+
+test "a fill's message is whole on one line, with the largest numbers" {
+  week = cenote(dubbed: 99_999)
+  var desk = Desk.new(week)
+  _ = desk.press("f")
+  some(:fill(request)) = desk.app.dialog?.subject else panic("the form is open")
+  desk.app.dialog = none
+
+  // That's a showing at every five-minute mark of the week.
+  desk.app.notice = wording.fill_outcome(week, request, 2016, 2016)
+  expect desk.press("")
+    .contains("Added 2016 (2016 flagged); 99999 still owed, no room for more. Press u to undo.")
 }
 
 test "the help lists the keys, and takes none of them while it's open" {
