@@ -8,6 +8,7 @@ import fcntl
 import json
 import os
 import pty
+import resource
 import select
 import struct
 import subprocess
@@ -18,6 +19,7 @@ import time
 SCREENS = int(sys.argv[1]) if len(sys.argv) > 1 else 40
 SAVED = "cine/2027-01-14.json"
 NEIGHBORS = ["cine/2027-01-07.json", "cine/2027-01-21.json"]
+FILL_ALL_HOURS = "f" + "\t" * 6 + "0600\t0555\ta\r"
 
 
 def make_week(crews):
@@ -65,6 +67,12 @@ def run(week, keys):
         return json.load(file)
 
 
+def processor_seconds():
+    """What the runs so far have used. Unlike the clock, it doesn't count the machine's other work."""
+    usage = resource.getrusage(resource.RUSAGE_CHILDREN)
+    return usage.ru_utime + usage.ru_stime
+
+
 # With enough crews, the suggestion clears the overlap, and moves nothing else.
 week = make_week(crews=SCREENS)
 saved = run(week, "nsxq")
@@ -77,3 +85,28 @@ with open("cine/cartelera-2027-01-14.csv", encoding="utf-8-sig") as file:
 week = make_week(crews=1)
 saved = run(week, "nnns+-]2341ca\rxq")
 assert len(saved["showings"]) == len(week["showings"])
+
+# A fill leaves a week of that size as it was, and adds only to its own screen.
+week = make_week(crews=SCREENS // 4)
+week["showings"] = [each for each in week["showings"] if each["screen"] != 0]
+saved = run(week, FILL_ALL_HOURS + "q")
+added = saved["showings"][len(week["showings"]):]
+assert saved["showings"][:len(week["showings"])] == week["showings"]
+assert added and all(each["screen"] == 0 for each in added)
+
+# At 16 screens, 4 crews and 450 showings, it takes under two seconds. This is the slowest such week
+# that was found: half the screens empty at once, so most starts fail only after a long search.
+week = dict(
+    house=dict(crews=4, lobby_capacity=2000),
+    screens=[dict(name=f"Sala {n}", seats=200, cleaning_minutes=20 if n else 45) for n in range(16)],
+    films=[dict(title="Cenote", minutes=105)],
+    showings=[
+        dict(film=0, version="subtitled", screen=screen, day=day, percent_full=30,
+             start=660 + screen % 2 * 70 + turn * 140)
+        for turn in range(5) for day in range(7) for screen in range(1, 16)
+    ][:450],
+)
+began = processor_seconds()
+saved = run(week, FILL_ALL_HOURS + "q")
+assert processor_seconds() - began < 2, "the fill took over two seconds"
+assert {each["day"] for each in saved["showings"][450:]} == set(range(7))
