@@ -231,6 +231,19 @@ fn App.likely_fill(self, film: Size) -> Request {
 fn App.fill(edit self, request: Request) {
   require request.film < @plan.week.films.size and request.screen < @plan.week.screens.size
 
+  claim fill.only_adds(old @plan.week, @plan.week, request)
+  claim fill.is_harmless(old @plan, @plan)
+  claim if request.amount == :owed {
+    fill.stays_within_promise(old @plan.week, @plan.week, request)
+  }
+
+  // It's one change, so one undo takes it all back, and there's none to undo if nothing was added.
+  claim if @plan.week.showings.size == old @plan.week.showings.size {
+    @past == old @past
+  } else {
+    @past.size == old @past.size + 1 and @past[@past.size - 1].0 == old @plan.week
+  }
+
   first_new = @plan.week.showings.size
   @change_to(fill.filled(@plan, request).week)
   added = List.filled_by(@plan.week.showings.size - first_new, at => first_new + at)

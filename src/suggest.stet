@@ -202,7 +202,7 @@ pub proof fn it_allows_for_neighbors(plan: Plan, index: Size, start: Time, side:
 }
 
 // From a showing's start until its screen could be clean.
-spec fn turnaround(week: Week, showing: Showing) -> Int {
+pub spec fn turnaround(week: Week, showing: Showing) -> Int {
   week.house.trailer_minutes
     + week.films[showing.film].minutes
     + week.screens[showing.screen].cleaning_minutes
