@@ -1,6 +1,6 @@
 # Cinema Showtime Grid
 
-A full-screen terminal program for preparing a cinema's week. Enter the screens, the films and their start times. The grid works out when each showing ends after its trailers, assigns the cleaning crews, and flags clashes and crowds in the lobby. It offers the nearest workable start for a flagged showing, counts showings toward each distributor's promise, and exports the listings.
+A full-screen terminal program for preparing a cinema's week. Enter the screens, the films and their start times. The grid works out when each showing ends after its trailers, assigns the cleaning crews, and flags clashes and crowds in the lobby. It offers the nearest workable start for a flagged showing, fills a screen with a film's showings, counts showings toward each distributor's promise, and exports the listings.
 
 ## Running it
 
@@ -27,6 +27,8 @@ For your own cinema, name a new folder, as in `tmp/main tmp/mi-cine`. A week run
 
 In a form, a dim value stays unless you type another, and a letter jumps to the choice that begins with it.
 
+To have the program find the times, press `f` and choose the film, version, screen, days and hours. It adds what's owed, or as many as fit, evening out the days and taking the earliest workable starts. One `u` takes back the whole fill. With 16 screens, 4 crews and 450 showings it takes under two seconds, and it's slower in a larger cinema that's very short of crews.
+
 In the grid, `#2` is the crew that cleans after a showing. `X` marks an overlap or no time to clean, `C` no free crew, and `L` a crowded lobby. The strips below show how full the lobby is and how many crews are busy, with `!` where either is overwhelmed.
 
 ## Limits
@@ -52,6 +54,14 @@ These hold for any week, together with the showings of the weeks before and afte
 - Every flagged showing is offered such a start if there's one, with one exception. If it has no clash, and its audience overfills the lobby with nobody else there, it gets "No other start would help". It would be flagged at any start, in a crowd at least as large.
 - The flags and the advice that the interface holds are never out of date. Taking the suggestion moves the selected showing to that start, changes nothing else in the week, and is never refused. The proof stops short of the key press and the drawing.
 
+**Fills.** The proofs stop short of the form and the message.
+- A fill only adds showings, of the film, version, screen, audience, days and hours asked for, at five-minute starts. The rest of the week stays as it was.
+- It makes no clash, and flags no showing that was clear. A new showing is flagged only if its own audience overfills the lobby, which it then has to itself.
+- That includes the showings of the weeks before and after. As for a suggestion, they're judged with the open week's crews and lobby, even if their own house rules differ.
+- Filling what's owed never goes past the promise.
+- A fill always finishes. The search for a day's next start passes over none that's workable, and a fill that wants a showing adds none only if no start on any of its days would do. The order of the days, and that it goes on until the promise is met or the room runs out, are only tested.
+- A fill is one change to undo, and none if it adds nothing.
+
 **After midnight**
 - A clock time from 00:00 to 05:59 is placed at the end of its business day, after the evening. A day's row for a screen has just that business day's showings, each once and in order.
 - A showing's business date is that of the day that it was entered for. Its calendar date is the next one if it starts after midnight, and otherwise the same. That's proved of the functions that word its day and time under the grid, and the dates and start in its row of the CSV.
@@ -69,6 +79,7 @@ These hold for any week, together with the showings of the weeks before and afte
 ## What's only tested
 
 - The keys, the forms and what's drawn, including reading typed times, the wording and mark for each kind of clash, the strips, the export's warning, and that undo goes back a change at a time. Random typed edits, copies and undos are compared with a plain list of showings and its number owed.
+- Which showings a fill adds, which is compared with following its steps by hand in random weeks, and how long it takes.
 - The text of the listings, which is read back for random weeks.
 - That the night between two weeks gets the same flags and suggestions as any other night.
 - Saving and loading, under crashes, a full disk, a failure at each step of a save, and a second copy of the program.
