@@ -1,7 +1,7 @@
 # Notes
 
 ## Open questions
-None.
+- **Which promise gets a premiere, if the week that it's in also promises that film and version?** The ticket counts it toward the opening week, but its own week already counts it, and rule 6 says that a showing counts once. For now its own week's promise comes first, and only the premieres beyond that count toward the opening week. So with 1 promised and 2 premieres, the opening week gets 1. A manager who sets the earlier promise to 0 gets both.
 
 ## Rules that must always hold
 1. A suggested start always leaves time for the previous film to end and for a free crew to clean, and leaves the same for the film that follows, even if that film is in another week.
@@ -14,6 +14,8 @@ None.
 8. A fill only adds showings, of the film, version, screen, days and hours asked for. Every other showing stays as it was.
 9. A fill makes no clash, even with another week, and flags no showing that was clear. A new showing is flagged only if its own audience overfills the lobby.
 10. Filling what's owed never goes past the promise.
+11. The header, the films tab, a fill and the export's warning agree on what's owed.
+12. Working on one week never changes another week's file.
 
 ## Other rules
 - A business day runs from 06:00 to 05:59. A time from 00:00 to 05:59 that's entered for Friday means Friday night. The exported page marks it with `*`, and the CSV gives both dates.
@@ -31,12 +33,15 @@ None.
 - A fill adds one showing at a time, to the chosen day with the fewest of that film and version on all screens, or the earliest of those that tie. It gets the earliest five-minute start that's workable, as for a suggestion, and later than any that this fill has added on that day. A day with no such start drops out.
 - "What's owed" stops when the whole week meets that film's promise in that version, and "As many as fit" ignores the promise. Both stop when every day has dropped out.
 - After a fill, the grid has the cursor on the earliest new showing. One line gives the number added, the number still owed, whether "What's owed" ran out of room, and any new showings that are flagged. One undo takes it all back. A fill that adds nothing says that nothing is owed or that there's no room, stays in its tab, and leaves nothing to undo.
+- A premiere is a showing from 00:00 to 05:59 on the Wednesday night of the saved week just before, if that week has no showing of its film, in any version, before that midnight. It counts, in its own version, toward the promise of the film with exactly the same title in the open week, unless its own week's promise needs it. If a file that was edited by hand has two films with that title, the first gets it.
+- Premieres count wherever a promise does: in the films tab, the header, the export's warning, and a fill's form, stopping point and message. They're on none of the days when a fill chooses the day with the fewest.
+- While the selected film has premieres counted, a line under the films table gives their number, in all versions together, and their Wednesday. They're counted even in a version that has no promise, as in 1/0.
 - A showing that clashes counts toward its promise. It can be entered, saved and exported, and an export warns of what's flagged or owed. Only a second showing on the same screen at the same minute is refused.
 - A film or a screen can't be deleted while it has showings, and two can't have the same name.
 - In a name that's entered, each run of spaces, tabs or control characters becomes one space.
 - Lengths are at most a day, and counts at most 99,999.
 - A week with no file starts with the house rules, screens and films of the latest earlier week, and no promises or showings. It gets a file at its first change.
-- A week is checked against the saved weeks just before and after it. Those of their showings that come within a day of it keep their own lengths, and share the open week's crews and lobby. Only the open week's showings are flagged, moved, counted or exported.
+- A week is checked against the saved weeks just before and after it. Those of their showings that come within a day of it keep their own lengths, and share the open week's crews and lobby. Only the open week's showings are drawn, flagged, edited or exported, and only they and the premieres are counted.
 - A screen in another week is the one with the same name, or else one in the same position that has been renamed.
 - Crews are numbered afresh for each week, so one that's still cleaning on Thursday morning may have another number in the new week.
 - Only one copy of the program can have a folder open. A damaged file is refused, and left as it is.
