@@ -173,6 +173,30 @@ test "a clash with another week says which, on either side" {
   expect earlier.press("[").contains(with_next)
 }
 
+test "a fill that's clear in its own week can flag the next, if that has fewer crews or less room" {
+  // The fill's showing ends at 07:55, and Sala 1 and Sala 2 then both need a crew at once.
+  var next = cinema_with([
+    showing(0, "08:15"),
+    showing(1, "06:10", film: 1),
+    Showing { ..showing(1, "08:15"), percent_full: 25 },
+  ])
+
+  (house, trouble) = each(
+    (House { crews: 1 }, "No free crew"),
+    (House { lobby_capacity: 150 }, "Lobby: 200 people arrive together"),
+  )
+
+  next.house = house
+  expect Plan.new(next).flagged() == []
+
+  var night = Desk.new(cinema(), Neighbors { after: next })
+  expect night.press(fill_keys(first_day: "w", hours: ("0555", "0555"))).contains("Added 1;")
+  expect night.app.flagged.is_empty()
+
+  var morning = Desk.new(next, Neighbors { before: night.app.plan.week })
+  expect morning.press("n").contains(trouble)
+}
+
 test "another week's showings aren't counted, listed or drawn as this one's" (
   ours: List<Booking>,
   theirs: List<Booking>,
