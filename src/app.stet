@@ -208,7 +208,7 @@ pub fn App.open_fill(edit self) {
     :grid | :films if @plan.week.screens.is_empty() => @say("Add a screen first: press 3.")
     :grid if @plan.week.films.is_empty() => @say("Add a film first: press 2.")
     :films if @plan.week.films.is_empty() => @say("Add a film first: press a.")
-    :grid => @open(:fill(@likely_fill(promises.first_owed_film(@plan.week) else 0)))
+    :grid => @open(:fill(@likely_fill(promises.first_owed_film(@plan) else 0)))
     :films => @open(:fill(@likely_fill(@place.film)))
   }
 }
@@ -217,7 +217,7 @@ fn App.likely_fill(self, film: Size) -> Request {
   week = @plan.week
   Request {
     film,
-    version: promises.first_owed_version(week, film) else :dubbed,
+    version: promises.first_owed_version(@plan, film) else :dubbed,
     screen: @place.screen,
     percent_full: usual_percent_full,
     first_day: 0,
@@ -233,9 +233,7 @@ fn App.fill(edit self, request: Request) {
 
   claim fill.only_adds(old @plan.week, @plan.week, request)
   claim fill.is_harmless(old @plan, @plan)
-  claim if request.amount == :owed {
-    fill.stays_within_promise(old @plan.week, @plan.week, request)
-  }
+  claim if request.amount == :owed { fill.stays_within_promise(old @plan, @plan, request) }
 
   // It's one change, so one undo takes it all back, and there's none to undo if nothing was added.
   claim if @plan.week.showings.size == old @plan.week.showings.size {
@@ -249,12 +247,7 @@ fn App.fill(edit self, request: Request) {
   added = List.filled_by(@plan.week.showings.size - first_new, at => first_new + at)
   if added.min_by(index => @plan.slots[index].start) is some(earliest) { @go_to_showing(earliest) }
   @say(
-    wording.fill_outcome(
-      @plan.week,
-      request,
-      added.size,
-      @flagged.count(index => index >= first_new),
-    )
+    wording.fill_outcome(@plan, request, added.size, @flagged.count(index => index >= first_new))
   )
 }
 

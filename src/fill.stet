@@ -49,11 +49,11 @@ pub fn filled(plan: Plan, request: Request) -> Plan {
 
   claim only_adds(plan.week, result.week, request) and result.neighbors == plan.neighbors
   claim is_harmless(plan, result)
-  claim if request.amount == :owed { stays_within_promise(plan.week, result.week, request) }
+  claim if request.amount == :owed { stays_within_promise(plan, result, request) }
   claim terminates
 
   // It only comes back with nothing if nothing is wanted, or no start on any of the days would do.
-  claim if result.week.showings.size == plan.week.showings.size and wants_more(plan.week, request) {
+  claim if result.week.showings.size == plan.week.showings.size and wants_more(plan, request) {
     every day in request.first_day..=request.last_day { has_no_room(plan, request, day) }
   }
 
@@ -63,10 +63,10 @@ pub fn filled(plan: Plan, request: Request) -> Plan {
     open.push(OpenDay { day, from: request.first_start })
   }
 
-  while wants_more(so_far.week, request) {
+  while wants_more(so_far, request) {
     invariant only_adds(plan.week, so_far.week, request) and so_far.neighbors == plan.neighbors
     invariant is_harmless(plan, so_far)
-    invariant if request.amount == :owed { stays_within_promise(plan.week, so_far.week, request) }
+    invariant if request.amount == :owed { stays_within_promise(plan, so_far, request) }
     invariant every each in open {
       request.first_day <= each.day <= request.last_day and each.from >= request.first_start
     }
@@ -94,11 +94,11 @@ pub fn filled(plan: Plan, request: Request) -> Plan {
   so_far
 }
 
-pub fn wants_more(week: Week, request: Request) -> Bool {
-  require request.film < week.films.size
+pub fn wants_more(plan: Plan, request: Request) -> Bool {
+  require request.film < plan.week.films.size
 
   request.amount == :all_that_fit
-    or promises.progress(week, request.film, request.version).missing() > 0
+    or promises.progress(plan, request.film, request.version).missing() > 0
 }
 
 // How many showings a day has of that film in that version, on any screen.
@@ -185,9 +185,9 @@ pub spec fn only_adds(before: Week, after: Week, request: Request) -> Bool {
 }
 
 // If there's a new showing, the week has no more of that film and version than were promised.
-pub spec fn stays_within_promise(before: Week, after: Week, request: Request) -> Bool {
-  after.showings.size == before.showings.size
-    or (request.film < after.films.size
+pub spec fn stays_within_promise(before: Plan, after: Plan, request: Request) -> Bool {
+  after.week.showings.size == before.week.showings.size
+    or (request.film < after.week.films.size
       and promises.progress(after, request.film, request.version).shown
         <= promises.progress(after, request.film, request.version).promised)
 }

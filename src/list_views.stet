@@ -3,9 +3,10 @@ import extra/term_ui as ui
 import ./app { App, Place }
 import ./calendar { clock_text }
 import ./load
+import ./plan { Plan }
 import ./promises
 import ./styles
-import ./week { Version, Week }
+import ./week { Version }
 import ./wording
 
 const film_columns = [
@@ -29,10 +30,10 @@ pub fn films(edit app: App) {
       match column {
         0 => ui.label(week.films[row].title)
         1 => ui.label("{week.films[row].minutes} min", align: :right)
-        2 => progress_cell(week, row, :dubbed)
-        3 => progress_cell(week, row, :subtitled)
-        4 => progress_cell(week, row, :spanish)
-        else => match promises.owed(week, row) {
+        2 => progress_cell(app.plan, row, :dubbed)
+        3 => progress_cell(app.plan, row, :subtitled)
+        4 => progress_cell(app.plan, row, :spanish)
+        else => match promises.owed(app.plan, row) {
           0 => ui.label("met", style: styles.good, align: :right)
           owed => ui.label("{owed} short", style: styles.caution, align: :right)
         }
@@ -43,8 +44,8 @@ pub fn films(edit app: App) {
   if selected != app.place.film { app.go_to(Place { ..app.place, film: selected }) }
 }
 
-fn progress_cell(week: Week, film: Size, version: Version) {
-  progress = promises.progress(week, film, version)
+fn progress_cell(plan: Plan, film: Size, version: Version) {
+  progress = promises.progress(plan, film, version)
   if progress.shown == 0 and progress.promised == 0 { return ui.label("-", align: :right) }
   style = if progress.missing() > 0 { styles.caution } else { styles.good }
   ui.label("{progress.shown}/{progress.promised}", style: style, align: :right)

@@ -82,7 +82,7 @@ fn export(path: Path, edit app: App) {
   }
 
   app.notice = "Exported {names}."
-  (flagged, owed) = (app.flagged.size, promises.total_owed(app.plan.week))
+  (flagged, owed) = (app.flagged.size, promises.total_owed(app.plan))
   if flagged > 0 or owed > 0 { app.notice.add(" Careful: {flagged} flagged, {owed} owed.") }
 }
 

@@ -73,7 +73,7 @@ fn day_bar(edit app: App) {
 
     ui.spacer()
     tally(app.flagged.size, "flagged", styles.trouble)
-    tally(promises.total_owed(app.plan.week), "owed", styles.caution)
+    tally(promises.total_owed(app.plan), "owed", styles.caution)
   })
 
   if ui.is_pressed(:char('[')) { app.turn_day(-1) }

@@ -564,14 +564,13 @@ test "after a fill, the grid has the cursor on the earliest showing, whichever w
 }
 
 test "a fill's message is whole on one line, with the largest numbers" {
-  week = cenote(dubbed: 99_999)
-  var desk = Desk.new(week)
+  var desk = Desk.new(cenote(dubbed: 99_999))
   _ = desk.press("f")
   some(:fill(request)) = desk.app.dialog?.subject else panic("the form is open")
   desk.app.dialog = none
 
   // That's a showing at every five-minute mark of the week.
-  desk.app.notice = wording.fill_outcome(week, request, 2016, 2016)
+  desk.app.notice = wording.fill_outcome(desk.app.plan, request, 2016, 2016)
   expect desk.press("")
     .contains("Added 2016 (2016 flagged); 99999 still owed, no room for more. Press u to undo.")
 }

@@ -5,7 +5,6 @@ import ./fill { Request }
 import ./plan { Plan }
 import ./promises
 import ./suggest { Advice }
-import ./week { Week }
 
 pub fn span(from: Int, until: Int) -> Text { "{clock_text(from)}-{clock_text(until)}" }
 
@@ -86,11 +85,11 @@ pub fn advice(plan: Plan, index: Size, found: Advice) -> Text {
   }
 }
 
-// What came of a fill, given the week that it left. With the largest numbers, it takes 79 columns.
-pub fn fill_outcome(week: Week, request: Request, added: Size, flagged: Size) -> Text {
-  owed = promises.progress(week, request.film, request.version).missing()
+// What came of a fill, given the plan that it left. With the largest numbers, it takes 79 columns.
+pub fn fill_outcome(plan: Plan, request: Request, added: Size, flagged: Size) -> Text {
+  owed = promises.progress(plan, request.film, request.version).missing()
   if added == 0 {
-    if not fill.wants_more(week, request) {
+    if not fill.wants_more(plan, request) {
       return "Added 0: nothing is owed in that film and version."
     }
 
