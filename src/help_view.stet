@@ -24,7 +24,7 @@ const marks = [
   ("X", "overlaps another, or leaves no time to clean"),
   ("C", "no crew is free in time"),
   ("L", "too many people in the lobby"),
-  ("owed", "showings that are promised and not yet in the week"),
+  ("owed", "promised, and not yet in the week or a premiere"),
 ]
 
 pub fn show(edit app: App) {

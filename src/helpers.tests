@@ -60,6 +60,30 @@ pub fn cenote(showings: [Showing] = [], dubbed: week.Count = 10) -> Week {
   built
 }
 
+// The week that Cenote opens in, with no showings. Marea is listed after it.
+pub fn opening_week(dubbed: week.Count = 10, marea: Promise = Promise {}) -> Week {
+  var built = cenote(dubbed: dubbed)
+  built.add_film(Film { title: "Marea", minutes: 105, promise: marea })
+  built
+}
+
+// The week before that, which lists Marea first and has no promises.
+pub fn week_before(showings: [Showing]) -> Week {
+  var built = cenote().carried_over()
+  built.add_film(copy built.films[0])
+  built.change_film(0, Film { title: "Marea", minutes: 105 })
+  for each in showings {
+    built.add_showing(each) catch _ { panic("two start together") }
+  }
+
+  built
+}
+
+// A showing of Cenote on that week's Wednesday.
+pub fn wednesday(screen: Size, start: Str, version: Version = :dubbed) -> Showing {
+  showing(screen, start, day: 6, film: 1, version: version)
+}
+
 type ScreenNumber = Int where 0 <= it < 3
 type FiveMinuteMark = Int where 0 <= it < 120
 
@@ -121,4 +145,22 @@ pub fn drafted(drafts: [Draft]) -> Week {
   }
 
   built
+}
+
+// The showings of a week that count toward the next, picked out one by one as NOTES.md says.
+pub fn premieres_by_hand(earlier: Week) -> List<Showing> {
+  var found = List<Showing>(), kept = List<Showing>()
+  for each in earlier.showings {
+    is_shown_sooner = earlier.showings.any(
+      other => other.film == each.film and (other.day, other.start) < (6, at("00:00"))
+    )
+
+    if each.day != 6 or each.start < at("00:00") or is_shown_sooner { continue }
+    Promise { dubbed, subtitled, spanish } = earlier.films[each.film].promise
+    needed = [dubbed, subtitled, spanish][Int(each.version)]
+    had = kept.count(other => (other.film, other.version) == (each.film, each.version))
+    if had < needed { kept.push(each) } else { found.push(each) }
+  }
+
+  found
 }

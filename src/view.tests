@@ -1,7 +1,8 @@
 // These tests type at the view, with no terminal.
 import ./calendar { Day, Time }
 import ./helpers {
-  Booking, Draft, at, booked, cenote, cinema, cinema_with, drafted, first_date, showing,
+  Booking, Draft, at, booked, cenote, cinema, cinema_with, drafted, first_date, premieres_by_hand,
+  showing,
 }
 import ./listings
 import ./neighbors { Neighbors }
@@ -197,13 +198,17 @@ test "a fill that's clear in its own week can flag the next, if that has fewer c
   expect morning.press("n").contains(trouble)
 }
 
-test "another week's showings aren't counted, listed or drawn as this one's" (
+test "another week's showings aren't listed or drawn as this one's, and only premieres count" (
   ours: List<Booking>,
   theirs: List<Booking>,
 ) {
   var alone = Desk.new(booked(ours))
   var desk = Desk.new(booked(ours), Neighbors { before: booked(theirs), after: booked(theirs) })
-  expect desk.press("2") == alone.press("2")
+  if premieres_by_hand(booked(theirs)).is_empty() { expect desk.press("2") == alone.press("2") }
+  counted = booked(ours).showings + premieres_by_hand(booked(theirs))
+  (film, version) = (each(0..2), each(Version.all))
+  expect promises.progress(desk.app.plan, film, version).shown
+    == counted.count(one => (one.film, one.version) == (film, version))
   expect listings.as_csv(desk.app.plan, first_date) == listings.as_csv(alone.app.plan, first_date)
   expect desk.press("4").count("Sala") == alone.press("4").count("Sala")
   expect desk.app.flagged.all(index => index < desk.app.plan.week.showings.size)
