@@ -41,6 +41,8 @@ pub fn films(edit app: App) {
     },
   )
 
+  premieres = Version.all.sum(version => promises.premieres(app.plan, selected, version))
+  if premieres > 0 { ui.label(wording.premieres(app.first_date, premieres)) }
   if selected != app.place.film { app.go_to(Place { ..app.place, film: selected }) }
 }
 

@@ -1,8 +1,9 @@
 // These tests type at the view, with no terminal.
+import time { Date }
 import ./calendar { Day, Time }
 import ./helpers {
   Booking, Draft, at, booked, cenote, cinema, cinema_with, drafted, first_date, premieres_by_hand,
-  showing,
+  opening_week, showing, wednesday, week_before,
 }
 import ./listings
 import ./neighbors { Neighbors }
@@ -578,6 +579,63 @@ test "a fill's message is whole on one line, with the largest numbers" {
   desk.app.notice = wording.fill_outcome(desk.app.plan, request, 2016, 2016)
   expect desk.press("")
     .contains("Added 2016 (2016 flagged); 99999 still owed, no room for more. Press u to undo.")
+}
+
+fn after_premieres(showings: [Showing], week: Week = opening_week()) -> Desk {
+  Desk.new(week, Neighbors { before: week_before(showings) })
+}
+
+test "premieres count in their own versions, and a line says so while their film is selected" {
+  var desk = after_premieres([wednesday(0, "00:05"), wednesday(1, "00:30", :subtitled)])
+  expect desk.press("").contains("0 flagged 12 owed")
+  screen = desk.press("2")
+  expect screen.contains("Cenote 105 min 1/10 1/4 - 12 short")
+  expect screen.contains("\nIncludes 2 premieres from Wed 13 Jan.\n")
+  expect not desk.press(down).contains("Includes")
+  expect not desk.press("1[").contains("00:05")
+}
+
+test "there's no premiere, and no line, if the film was shown before that midnight" {
+  (showings, count) = each(
+    ([wednesday(0, "00:00"), wednesday(1, "05:59")][..], 2),
+    ([wednesday(0, "23:55"), wednesday(1, "05:59")][..], 0),
+    ([showing(0, "00:05", day: 5, film: 1)][..], 0),
+  )
+
+  var desk = after_premieres(showings)
+  screen = desk.press("2")
+  expect screen.contains("Cenote 105 min {count}/10") and screen.contains("Includes") == (count > 0)
+}
+
+test "an earlier showing in another version rules out its own film's premiere, and no other's" {
+  var desk = after_premieres(
+    [
+      showing(0, "18:00", day: 2, version: :subtitled),
+      showing(1, "00:20", day: 6),
+      wednesday(0, "00:05"),
+    ],
+    opening_week(marea: Promise { dubbed: 3 }),
+  )
+
+  expect desk.press("").contains("16 owed")
+  screen = desk.press("2")
+  expect screen.contains("Cenote 105 min 1/10") and screen.contains("Marea 105 min 0/3")
+  expect screen.contains("Includes 1 premiere from Wed 13 Jan.")
+}
+
+test "the line about premieres stays in sight under a long list of films" {
+  var week = cinema()
+  for number in 1..=40 { week.add_film(Film { title: "Film {number}", minutes: 90 }) }
+  week.add_film(Film { title: "Cenote", minutes: 105 })
+  var desk = after_premieres([wednesday(0, "00:05", :spanish)], week)
+  expect desk.press("2{down.repeat(42)}")
+    .contains("Cenote 105 min - - 1/0 met┃\nIncludes 1 premiere from Wed 13 Jan.\na add")
+}
+
+test "the line's Wednesday is the day before the week, in any year" {
+  (date, text) = each(("2026-01-01", "Wed 31 Dec"), ("0001-01-04", "Wed 3 Jan"))
+  thursday = Date.parse(date) else panic("that's a date")
+  expect wording.premieres(thursday, 1) == "Includes 1 premiere from {text}."
 }
 
 test "the help lists the keys, and takes none of them while it's open" {

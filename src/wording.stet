@@ -85,6 +85,12 @@ pub fn advice(plan: Plan, index: Size, found: Advice) -> Text {
   }
 }
 
+// Such as "Includes 2 premieres from Wed 13 Jan."
+pub fn premieres(first_date: Thursday, count: Int) -> Text {
+  wednesday = first_date.plus_days(-1) else panic("a week isn't at the calendar's start")
+  "Includes {count.with_noun("premiere", "premieres")} from {calendar.long_date(wednesday)}."
+}
+
 // What came of a fill, given the plan that it left. With the largest numbers, it takes 79 columns.
 pub fn fill_outcome(plan: Plan, request: Request, added: Size, flagged: Size) -> Text {
   owed = promises.progress(plan, request.film, request.version).missing()
