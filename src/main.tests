@@ -3,7 +3,9 @@ import tasks
 import extra/tui
 import server/scenarios { HostProcess, becomes_true, read_file, start_command, write_file }
 import ./calendar { Day }
-import ./helpers { Draft, at, cenote, cinema, cinema_with, drafted, showing }
+import ./helpers {
+  Draft, at, cenote, cinema, cinema_with, drafted, opening_week, showing, wednesday, week_before,
+}
 import ./plan { Plan }
 import ./suggest
 import ./week { Film, House, Showing }
@@ -133,6 +135,76 @@ test "a fill waits for the week before, and is saved and exported" with scenario
     expect read_file(week_file)
       == folder.as_saved(cenote([showing(0, "11:35"), showing(0, "11:00", day: 1)]))
     expect (read_file("cine/cartelera-2027-01-14.txt") else "").contains("Sala 1  11:35")
+  })
+}
+
+const earlier_file = "cine/2027-01-07.json"
+
+test "premieres count in the export's warning, and are only listed in their own week"
+    with scenarios {
+  earlier = week_before([wednesday(0, "00:05"), wednesday(1, "00:30", :subtitled)])
+  with_saved_week(opening_week(), () => {
+    write_file(earlier_file, folder.as_saved(earlier))
+    program = open()
+    press(program, "x", "Careful: 0 flagged, 12 owed.")
+    quit(program)
+    expect read_file("cine/cartelera-2027-01-14.txt") is some(page) and not page.contains("Cenote")
+    expect read_file("cine/cartelera-2027-01-14.csv") is some(rows) and rows.lines().size == 1
+
+    press(open("2027-01-07"), "x", "Exported")
+    expect read_file("cine/cartelera-2027-01-07.csv") is some(own) and own.count("Cenote") == 2
+  })
+}
+
+test "working on a week leaves the files of the weeks around it as they were" with scenarios {
+  // The blank line would be lost if the file were saved again.
+  other = week_before([wednesday(0, "00:05"), wednesday(1, "00:30", :subtitled)])
+  (paths, contents) = ([earlier_file, "cine/2027-01-21.json"], "{folder.as_saved(other)}\n")
+  with_saved_week(opening_week(), () => {
+    for path in paths { write_file(path, contents) }
+    program = open()
+    for (keys, expected) in [
+      ("f\r", " 3 owed"),
+      ("u", " 12 owed"),
+      ("2e 2\r1", " 14 owed"),
+      ("u2d1x", "Exported"),
+    ] {
+      press(program, keys, expected)
+      _ = tasks.sleep(save_interval * 2)
+      for path in paths { expect read_file(path) == contents }
+    }
+
+    quit(program)
+    for path in paths { expect read_file(path) == contents }
+  })
+}
+
+test "a week with no file counts its premieres, for as long as the title is the same"
+    with scenarios {
+  earlier = folder.as_saved(week_before([wednesday(0, "00:05")]))
+  scenarios.run(main, autostart: false, files: [(earlier_file, earlier)], () => {
+    program = open()
+    press(program, "2\x1b[Be\t\t10\r", " 1/10")
+    press(program, "1", " 9 owed")
+    press(program, "2e 2\r", " 0/10")
+    expect screen(program).contains("Cenote 2") and not screen(program).contains("Includes")
+    press(program, "1", " 10 owed")
+    press(program, "u", " 1/10")
+    quit(program)
+    expect read_file(earlier_file) == earlier
+  })
+}
+
+test "only the week just before has premieres" with scenarios {
+  with_saved_week(opening_week(), () => {
+    write_file(
+      each("cine/2026-12-31.json", "cine/2027-01-21.json"),
+      folder.as_saved(week_before([wednesday(0, "00:05")])),
+    )
+
+    program = open()
+    press(program, "", " 14 owed")
+    press(program, "2", " 0/10")
   })
 }
 

@@ -623,6 +623,32 @@ test "an earlier showing in another version rules out its own film's premiere, a
   expect screen.contains("Includes 1 premiere from Wed 13 Jan.")
 }
 
+test "a fill stops short by the premieres, which are on none of its days" {
+  var desk = after_premieres([wednesday(0, "00:05"), wednesday(1, "00:30", :subtitled)])
+  screen = desk.press("f\r")
+  expect screen.contains("Added 9; 0 still owed.") and screen.contains("0 flagged 3 owed")
+  expect desk.starts_after(0)
+    == "Thu 11:00, Thu 13:20, Fri 11:00, Fri 13:20, Sat 11:00, "
+      + "Sun 11:00, Mon 11:00, Tue 11:00, Wed 11:00"
+
+  expect desk.press("u").contains("0 flagged 12 owed")
+}
+
+test "a fill's form passes over a promise that premieres have met" {
+  premieres = [wednesday(0, "00:05"), wednesday(1, "00:30")]
+  var desk = after_premieres(premieres, opening_week(dubbed: 1))
+  expect desk.press("2").contains("Cenote 105 min 2/1 0/4 - 4 short")
+  expect desk.press(each("f", "1f")).contains("Version ‹ Subtitled ›")
+  expect desk.press("\td\r").contains("nothing is owed")
+}
+
+test "in the grid, a fill's form passes over a film whose premieres are all that it's owed" {
+  var week = opening_week(marea: Promise { dubbed: 3 })
+  week.change_film(0, Film { ..week.films[0], promise: Promise { dubbed: 1 } })
+  var desk = after_premieres([wednesday(0, "00:05")], week)
+  expect desk.press("f").contains("Film ‹ Marea ›")
+}
+
 test "the line about premieres stays in sight under a long list of films" {
   var week = cinema()
   for number in 1..=40 { week.add_film(Film { title: "Film {number}", minutes: 90 }) }
