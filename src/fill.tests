@@ -1,5 +1,8 @@
 import ./clashes
-import ./helpers { Cleanings, Draft, at, cinema, cinema_with, cleaned_in, drafted, showing }
+import ./helpers {
+  Cleanings, Draft, LateShow, at, booked_late, cinema, cinema_with, cleaned_in, drafted,
+  premieres_by_hand, showing,
+}
 import ./neighbors { Neighbors }
 import ./week { Film, Promise, Screen }
 
@@ -85,10 +88,12 @@ const promised = 9
 // The steps in NOTES.md, followed to the letter.
 fn filled_by_hand(take plan: Plan, request: Request) -> Week {
   Request { film, version, screen, percent_full, .. } = request
+  premieres = premieres_by_hand(plan.neighbors.before)
+    .count(each => (each.film, each.version) == (film, version))
   var latest = [0; 7], has_dropped_out = [false; 7]
   loop {
     alike = plan.week.showings.filter(each => (each.film, each.version) == (film, version))
-    if request.amount == :owed and alike.size >= promised { return plan.week }
+    if request.amount == :owed and alike.size + premieres >= promised { return plan.week }
 
     var chosen: Day? = none, fewest = Int.max_value()
     for day in request.first_day..=request.last_day {
@@ -116,6 +121,7 @@ type Minutes = Int where 0 <= it <= 8 * 60
 // A generated fill, over some of the days and hours that a generated week is busy in.
 data Trial {
   drafts: [Draft; 12],
+  night_before: List<LateShow>,
   cleanings: Cleanings,
   has_two_crews: Bool,
   has_small_lobby: Bool,
@@ -137,7 +143,7 @@ fn Trial.plan(self) -> Plan {
   week.house.lobby_capacity = if @has_small_lobby { 120 } else { 250 }
   promise = Promise { dubbed: promised, subtitled: promised, spanish: promised }
   for film in 0..2 { week.change_film(film, Film { ..week.films[film], promise }) }
-  Plan.new(week)
+  Plan.new(week, Neighbors { before: booked_late(@night_before) })
 }
 
 fn Trial.request(self) -> Request {

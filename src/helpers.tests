@@ -147,6 +147,26 @@ pub fn drafted(drafts: [Draft]) -> Week {
   built
 }
 
+type HalfHours = Int where -1 <= it < 12
+
+// A generated showing around midnight on Wednesday night, which is more often after it than before.
+pub data LateShow {
+  film: FilmNumber,
+  version: Version,
+  screen: ScreenNumber,
+  half_hours: HalfHours,
+}
+
+pub fn booked_late(shows: [LateShow]) -> Week {
+  booked(shows.first_items(8).map(each => Booking {
+    film: each.film,
+    version: each.version,
+    screen: each.screen,
+    day: 6,
+    start: at("00:00") + each.half_hours * 30,
+  }))
+}
+
 // The showings of a week that count toward the next, picked out one by one as NOTES.md says.
 pub fn premieres_by_hand(earlier: Week) -> List<Showing> {
   var found = List<Showing>(), kept = List<Showing>()

@@ -4,11 +4,12 @@ import extra/tui
 import server/scenarios { HostProcess, becomes_true, read_file, start_command, write_file }
 import ./calendar { Day }
 import ./helpers {
-  Draft, at, cenote, cinema, cinema_with, drafted, opening_week, showing, wednesday, week_before,
+  Draft, LateShow, at, booked_late, cenote, cinema, cinema_with, drafted, opening_week,
+  premieres_by_hand, showing, wednesday, week_before,
 }
 import ./plan { Plan }
 import ./suggest
-import ./week { Film, House, Showing }
+import ./week { Film, House, Promise, Showing }
 
 const week_file = "cine/2027-01-14.json"
 
@@ -192,6 +193,25 @@ test "a week with no file counts its premieres, for as long as the title is the 
     press(program, "u", " 1/10")
     quit(program)
     expect read_file(earlier_file) == earlier
+  })
+}
+
+test "the header, the films tab, the export's warning and a fill agree on what's owed" (
+  shows: [LateShow; 6],
+) with scenarios {
+  // No night has enough premieres to meet this promise.
+  var week = cinema().carried_over()
+  week.change_film(1, Film { ..week.films[1], promise: Promise { spanish: 7 } })
+  earlier = booked_late(shows)
+  owed = 7 - premieres_by_hand(earlier).count(each => (each.film, each.version) == (1, :spanish))
+  with_saved_week(week, () => {
+    write_file(earlier_file, folder.as_saved(earlier))
+    program = open()
+    press(program, "", " {owed} owed")
+    press(program, "2", " {owed} short")
+    press(program, "x", "Careful: 0 flagged, {owed} owed.")
+    press(program, "1f\r", "Added {owed}; 0 still owed.")
+    press(program, "", " 0 owed")
   })
 }
 

@@ -1,4 +1,7 @@
-import ./helpers { cinema_with, opening_week, showing, wednesday, week_before }
+import ./helpers {
+  LateShow, booked_late, cinema, cinema_with, opening_week, premieres_by_hand, showing, wednesday,
+  week_before,
+}
 import ./neighbors { Neighbors }
 import ./week { Film }
 
@@ -65,4 +68,12 @@ test "a premiere counts once, even if either week has its title twice" {
   later.change_film(1, copy later.films[0])
   plan = Plan.new(later, Neighbors { before: earlier })
   expect progress(plan, 0, :dubbed).shown == 2 and progress(plan, 1, :dubbed).shown == 0
+}
+
+test "it counts the same premieres as picking them out by hand" (shows: List<LateShow>) {
+  earlier = booked_late(shows)
+  plan = Plan.new(cinema(), Neighbors { before: earlier, after: earlier })
+  (film, version) = (each(0..2), each(Version.all))
+  expect progress(plan, film, version).shown
+    == premieres_by_hand(earlier).count(one => (one.film, one.version) == (film, version))
 }

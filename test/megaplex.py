@@ -37,12 +37,15 @@ def make_week(crews):
     )
 
 
-def run(week, keys):
-    """Types the keys, which end with q, and returns the week that was saved."""
+def run(week, keys, around=None):
+    """Types the keys, which end with q, and returns the week that was saved.
+
+    The weeks on either side are `around`, or else the same as this one.
+    """
     os.makedirs("cine", exist_ok=True)
     for path in [SAVED, *NEIGHBORS]:
         with open(path, "w") as file:
-            json.dump(week, file)
+            json.dump(week if path == SAVED else around or week, file)
 
     ours, theirs = pty.openpty()
     fcntl.ioctl(theirs, termios.TIOCSWINSZ, struct.pack("HHHH", 50, 160, 0, 0))
@@ -93,6 +96,16 @@ saved = run(week, FILL_ALL_HOURS + "q")
 added = saved["showings"][len(week["showings"]):]
 assert saved["showings"][:len(week["showings"])] == week["showings"]
 assert added and all(each["screen"] == 0 for each in added)
+
+# Every film has two premieres, and is promised three more showings than it has, so it's owed one.
+week = make_week(crews=SCREENS)
+premieres = dict(week, showings=[
+    dict(each, day=6, start=start)
+    for each in week["showings"][:7 * SCREENS:7] for start in (1440, 1600)
+])
+week["films"] = [dict(film, promise=dict(dubbed=7 * 7 + 3)) for film in week["films"]]
+saved = run(week, "2xf\rq", around=premieres)
+assert len(saved["showings"]) == len(week["showings"]) + 1
 
 # At 16 screens, 4 crews and 450 showings, it takes under two seconds. This is the slowest such week
 # that was found: half the screens empty at once, so most starts fail only after a long search.
