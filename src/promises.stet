@@ -2,7 +2,7 @@
 // distributor was promised.
 import ./calendar { Day, days_per_week }
 import ./plan { Plan }
-import ./week { Promise, Showing, Version, Week, is_copied, is_removed, is_replaced }
+import ./week { Film, Promise, Showing, Version, Week, is_copied, is_removed, is_replaced }
 
 // `shown` includes the premieres.
 pub data Progress { shown: Size, promised: Size }
@@ -25,6 +25,36 @@ fn shown(showings: [Showing], film: Size, version: Version) -> Size {
   showings.count(showing => showing.film == film and showing.version == version)
 }
 
+// It starts after the week's last midnight, and no showing of its film starts before that.
+spec fn is_premiere(earlier: Week, showing: Showing) -> Bool {
+  showing.day == 6 and showing.start >= 24 * 60 and every other in earlier.showings {
+    other.film != showing.film or other.day * 24 * 60 + other.start >= 7 * 24 * 60
+  }
+}
+
+// How many premieres a film has in one version, beyond those that their own week promised.
+spec fn spare_premieres(earlier: Week, film: Int, version: Version) -> Int {
+  if not 0 <= film < earlier.films.size { return 0 }
+  found = earlier.showings.count(
+    each => each.film == film and each.version == version and is_premiere(earlier, each)
+  )
+
+  max(found - promised_in(earlier.films[film].promise, version), 0)
+}
+
+// The spare premieres that have this film's title, if it's the first film with that title.
+pub spec fn premieres_for(ours: [Film], earlier: Week, film: Int, version: Version) -> Int {
+  if not 0 <= film < ours.size { return 0 }
+  if any at in 0..film { ours[at].title == ours[film].title } { return 0 }
+  range_list(0, earlier.films.size).sum(at => {
+    if earlier.films[at].title == ours[film].title {
+      spare_premieres(earlier, at, version)
+    } else {
+      0
+    }
+  })
+}
+
 fn is_in_last_small_hours(showing: Showing) -> Bool {
   showing.day == days_per_week - 1 and calendar.is_after_midnight(showing.start)
 }
@@ -33,6 +63,12 @@ fn is_in_last_small_hours(showing: Showing) -> Bool {
 // that its own promise needs.
 fn passed_on(earlier: Week, film: Size, version: Version) -> Size {
   require film < earlier.films.size
+
+  claim result == spare_premieres(earlier, film, version)
+
+  // No showing meets two promises: without these, its own week would be no shorter of its promise.
+  spec had = earlier.showings.count(each => each.film == film and each.version == version)
+  claim had - result >= min(had, promised_in(earlier.films[film].promise, version))
 
   if earlier.showings.any(each => each.film == film and not is_in_last_small_hours(each)) {
     return 0
@@ -44,6 +80,8 @@ fn passed_on(earlier: Week, film: Size, version: Version) -> Size {
 // How many premieres from the week before count toward this film's promise in this version.
 pub fn premieres(plan: Plan, film: Size, version: Version) -> Size {
   require film < plan.week.films.size
+
+  claim result == premieres_for(plan.week.films, plan.neighbors.before, film, version)
 
   (title, earlier) = (plan.week.films[film].title, plan.neighbors.before)
 
@@ -58,12 +96,16 @@ pub fn premieres(plan: Plan, film: Size, version: Version) -> Size {
   total
 }
 
+// All that counts toward a promise: the week's own showings, and the `earlier` week's premieres.
+pub spec fn credited(week: Week, earlier: Week, film: Int, version: Version) -> Int {
+  week.showings.count(each => each.film == film and each.version == version)
+    + premieres_for(week.films, earlier, film, version)
+}
+
 pub fn progress(plan: Plan, film: Size, version: Version) -> Progress {
   require film < plan.week.films.size
 
-  claim result.shown
-    == plan.week.showings.count(each => each.film == film and each.version == version)
-      + premieres(plan, film, version)
+  claim result.shown == credited(plan.week, plan.neighbors.before, film, version)
   claim if version == :dubbed { result.promised == plan.week.films[film].promise.dubbed }
   claim if version == :subtitled { result.promised == plan.week.films[film].promise.subtitled }
   claim if version == :spanish { result.promised == plan.week.films[film].promise.spanish }
@@ -74,43 +116,63 @@ pub fn progress(plan: Plan, film: Size, version: Version) -> Progress {
   }
 }
 
+// A premiere goes by its title, so it's never credited to two of the week's films.
+pub proof fn premieres_count_once(plan: Plan, first: Size, second: Size, version: Version) {
+  require first < second < plan.week.films.size
+  require plan.week.films[first].title == plan.week.films[second].title
+
+  claim premieres(plan, second, version) == 0
+}
+
 // What one showing adds to the count for a film and version.
 spec fn worth(showing: Showing, film: Int, version: Version) -> Int {
   if showing.film == film and showing.version == version { 1 } else { 0 }
 }
 
 // One more showing adds one to its own film and version, and nothing to any other.
-pub proof fn counts_once(before: Plan, after: Plan, added: Showing, film: Size, version: Version) {
-  require film < before.week.films.size and after.week.films == before.week.films
-  require after.week.showings == before.week.showings + [added]
-  require after.neighbors == before.neighbors
+pub proof fn counts_once(
+  before: Week,
+  after: Week,
+  earlier: Week,
+  added: Showing,
+  film: Size,
+  version: Version,
+) {
+  require film < before.films.size and after.films == before.films
+  require after.showings == before.showings + [added]
 
-  claim progress(after, film, version).shown - progress(before, film, version).shown
+  claim credited(after, earlier, film, version) - credited(before, earlier, film, version)
     == worth(added, film, version)
 }
 
 // A showing that's changed counts as what it has become, so moving it changes no count.
 pub proof fn counts_as_changed(
-  before: Plan,
-  after: Plan,
+  before: Week,
+  after: Week,
+  earlier: Week,
   index: Size,
   changed: Showing,
   film: Size,
   version: Version,
 ) {
-  require film < before.week.films.size and is_replaced(before.week, after.week, index, changed)
-  require after.neighbors == before.neighbors
+  require film < before.films.size and is_replaced(before, after, index, changed)
 
-  claim progress(after, film, version).shown - progress(before, film, version).shown
-    == worth(changed, film, version) - worth(before.week.showings[index], film, version)
+  claim credited(after, earlier, film, version) - credited(before, earlier, film, version)
+    == worth(changed, film, version) - worth(before.showings[index], film, version)
 }
 
-pub proof fn stops_counting(before: Plan, after: Plan, index: Size, film: Size, version: Version) {
-  require film < before.week.films.size and is_removed(before.week, after.week, index)
-  require after.neighbors == before.neighbors
+pub proof fn stops_counting(
+  before: Week,
+  after: Week,
+  earlier: Week,
+  index: Size,
+  film: Size,
+  version: Version,
+) {
+  require film < before.films.size and is_removed(before, after, index)
 
-  claim progress(before, film, version).shown - progress(after, film, version).shown
-    == worth(before.week.showings[index], film, version)
+  claim credited(before, earlier, film, version) - credited(after, earlier, film, version)
+    == worth(before.showings[index], film, version)
 }
 
 spec fn shown_on(week: Week, day: Int, film: Int, version: Version) -> Int {
@@ -119,25 +181,23 @@ spec fn shown_on(week: Week, day: Int, film: Int, version: Version) -> Int {
 
 // A copied day counts in place of the day that it replaced, and not as well.
 pub proof fn copies_count_instead(
-  before: Plan,
-  after: Plan,
+  before: Week,
+  after: Week,
+  earlier: Week,
   from: Day,
   to: Day,
   film: Size,
   version: Version,
 ) {
-  require film < before.week.films.size and is_copied(before.week, after.week, from, to)
-  require after.neighbors == before.neighbors
+  require film < before.films.size and is_copied(before, after, from, to)
 
-  claim progress(after, film, version).shown - progress(before, film, version).shown
-    == shown_on(before.week, from, film, version) - shown_on(before.week, to, film, version)
+  claim credited(after, earlier, film, version) - credited(before, earlier, film, version)
+    == shown_on(before, from, film, version) - shown_on(before, to, film, version)
 }
 
 // How many more showings a film needs in one version to have as many as were promised.
 pub spec fn short_of(plan: Plan, film: Int, version: Version, promised: Int) -> Int {
-  if not 0 <= film < plan.week.films.size { return 0 }
-  own = plan.week.showings.count(each => each.film == film and each.version == version)
-  max(promised - own - premieres(plan, film, version), 0)
+  max(promised - credited(plan.week, plan.neighbors.before, film, version), 0)
 }
 
 pub spec fn shortfall(plan: Plan, film: Int) -> Int {
