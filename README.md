@@ -31,11 +31,21 @@ To have the program find the times, press `f` and choose the film, version, scre
 
 In the grid, `#2` is the crew that cleans after a showing. `X` marks an overlap or no time to clean, `C` no free crew, and `L` a crowded lobby. The strips below show how full the lobby is and how many crews are busy, with `!` where either is overwhelmed.
 
+## Premieres
+
+A film that opens on Thursday may have a premiere just after midnight on Wednesday night. That's still Wednesday's business day, so enter it in the week before. It then counts toward the opening week's promise, in its own version, with nothing to mark.
+
+- It has to start from 00:00 to 05:59 that night, and its week can have no showing of the film, in any version, before that midnight.
+- The film has to have exactly the same title in both weeks.
+- A showing only counts once. If the week before also promises that film and version, that promise is met first, and only the premieres beyond it count toward the opening week. So leave that promise at 0 to have them all count.
+
+The films tab, the header, the export's warning and a fill all allow for premieres, and the films tab has a line such as "Includes 2 premieres from Wed 13 Jan." for the selected film. When a fill evens out the days, a premiere is on none of them. It's drawn, edited and exported only in the week where it was entered.
+
 ## Limits
 
 - **Clock changes aren't allowed for.** Every day has 24 hours. In a border city such as Tijuana, a film that plays through 02:00 on the night that the clocks go forward ends an hour later than the grid says, so a start that the program finds for later that night may be too early.
 - **The weeks on either side are judged with the open week's crews and lobby,** even if their own house rules differ. So a start that's clear in this week, even one from a suggestion or a fill, can put a `C` or an `L` on a showing of a week with fewer crews or a smaller lobby. You only see that flag on opening that week, late on its Wednesday night or early on its Thursday.
-- **Only the forms refuse a name that's taken.** If a file is edited by hand to have two screens called "Sala 1", they're two screens, and their showings never clash.
+- **Only the forms refuse a name that's taken.** If a file is edited by hand to have two screens called "Sala 1", they're two screens, and their showings never clash. Of two films with one title, the first gets the premieres.
 - **A damaged week's file also keeps the weeks just before and after it from opening,** since their showings could run into its films. Mend the file, or move it out of the folder.
 
 ## What's proved
@@ -59,7 +69,7 @@ These hold for any week, together with the showings of the weeks before and afte
 - A fill only adds showings, of the film, version, screen, audience, days and hours asked for, at five-minute starts. The rest of the week stays as it was.
 - It makes no clash, and flags no showing that was clear. A new showing is flagged only if its own audience overfills the lobby, which it then has to itself.
 - That includes the showings of the weeks before and after. As for a suggestion, they're judged with the open week's crews and lobby, even if their own house rules differ.
-- Filling what's owed never goes past the promise.
+- Filling what's owed never goes past the promise, counting its premieres.
 - A fill always finishes. The search for a day's next start passes over none that's workable, and a fill that wants a showing adds none only if no start on any of its days would do. The order of the days, and that it goes on until the promise is met or the room runs out, are only tested.
 - A fill is one change to undo, and none if it adds nothing.
 
@@ -71,6 +81,7 @@ These hold for any week, together with the showings of the weeks before and afte
 
 **Promises.** These are about the changes to a week. That a form asks for the right one is only tested.
 - Each showing counts once, toward its own film and version alone. No screen has two showings with the same start, even in a file that was edited by hand.
+- A promise's count is the week's own showings and its premieres, as they're described above, and nothing else. No premiere counts for two films, or is taken from a promise of its own week that needs it. Finding the file of the week before is only tested.
 - Adding, changing or deleting a showing touches no other, and moves the counts by that showing alone. A copied day counts in place of the day that it replaces. Changing or deleting a film or a screen leaves each showing with its own film, version and screen.
 - What's owed for a film is the sum of what it's short in each version, and the week's total is the sum over its films. Extra showings never make up for missing ones.
 
@@ -80,6 +91,8 @@ These hold for any week, together with the showings of the weeks before and afte
 ## What's only tested
 
 - The keys, the forms and what's drawn, including reading typed times, the wording and mark for each kind of clash, the strips, the export's warning, and that undo goes back a change at a time. Random typed edits, copies and undos are compared with a plain list of showings and its number owed.
+- That the header, the films tab, a fill and the export's warning show the same number owed. They all get it from the count that's proved. The line about premieres is only tested too.
+- That working on a week leaves the other weeks' files as they were.
 - Which showings a fill adds, which is compared with following its steps by hand in random weeks, and how long it takes.
 - The text of the listings, which is read back for random weeks.
 - That the night between two weeks gets the same flags and suggestions as any other night.
