@@ -65,6 +65,8 @@ pub fn filled(plan: Plan, request: Request) -> Plan {
 
   while wants_more(so_far, request) {
     invariant only_adds(plan.week, so_far.week, request) and so_far.neighbors == plan.neighbors
+
+    // Each showing does no harm to the plan before it, so together they do none to the first.
     invariant is_harmless(plan, so_far)
     invariant if request.amount == :owed { stays_within_promise(plan, so_far, request) }
     invariant every each in open {
