@@ -50,43 +50,49 @@ The films tab, the header, the export's warning and a fill all allow for premier
 
 ## What's proved
 
-These hold for any week, together with the showings of the weeks before and after that come within a day of it. Working out the plan, the flags and a suggestion always finishes, and doesn't panic. That leaves out the function that counts the lobby, which trillions of showings could overflow.
+These hold for any week. Working out the crews, the flags and a suggestion always finishes, and doesn't crash, unless trillions of showings overflow the lobby's count.
+
+The proofs are about what the program works out. The keys, the forms, the messages and what's drawn are only tested.
+
+No week is opened without reading the weeks before and after it. The rules below allow for their showings that come within a day of it, judged with the open week's crews and lobby. A screen in those weeks is proved to be matched with the one that has its name. Finding their files, bringing in no showing that doesn't belong, and matching a screen that has been renamed are only tested. That match can go wrong if another screen has been deleted too, and then an overlap between the weeks is missed.
 
 **Crews and flags**
 - A showing ends after its trailers and its film. It gets a crew for the screen's whole cleaning time, once the film is over, and no crew is in two places at once.
 - No screen waits while any crew has a gap that's long enough to clean it sooner. So "No free crew" means that the screen could be cleaned in time, but no crew has room for it among its other cleanings. That doesn't say that those are in the best order.
-- A showing is flagged exactly when it and another on its screen have no such cleaning between them, or the lobby is over capacity while its audience waits. The flag has its worst clash, with the right cause, and the largest crowd that it's in.
-- A cleaning that isn't found to be too late has its screen empty throughout. Drawing that mark is only tested.
+- A showing of the open week is flagged exactly when its screen isn't cleaned between it and another, or the lobby is over capacity while its audience waits. The flag has its worst clash, with the right cause, and the largest crowd that it's in.
+- A cleaning that isn't marked "too late" has its screen empty throughout. That none is marked needlessly is only tested.
 
 **Suggestions**
 - Moving a showing to its suggested start leaves time, on both sides, for the earlier film to end and a free crew to clean. It makes no new clash on any screen, and flags no other showing that was clear. Its audience then fits in the lobby, or has it to itself if it's too large alone.
-- That includes the showings of the weeks before and after, on the screen with the same name. No week is opened without reading those two. Finding their files, and knowing a screen that has been renamed, are only tested.
 - No nearer five-minute start within the house's hours would do that, with the crews assigned as this program assigns them. Of two that are as near, it's the later.
 - Every flagged showing is offered such a start if there's one, with one exception. If it has no clash, and its audience overfills the lobby with nobody else there, it gets "No other start would help". It would be flagged at any start, in a crowd at least as large.
-- The flags and the advice that the interface holds are never out of date. Taking the suggestion moves the selected showing to that start, changes nothing else in the week, and is never refused. The proof stops short of the key press and the drawing.
+- The flags and the suggestion are never out of date. Taking the suggestion moves the selected showing to that start, changes nothing else in the week, and is never refused.
 
-**Fills.** The proofs stop short of the form and the message.
+**Fills**
 - A fill only adds showings, of the film, version, screen, audience, days and hours asked for, at five-minute starts. The rest of the week stays as it was.
 - It makes no clash, and flags no showing that was clear. A new showing is flagged only if its own audience overfills the lobby, which it then has to itself.
-- That includes the showings of the weeks before and after. As for a suggestion, they're judged with the open week's crews and lobby, even if their own house rules differ.
 - Filling what's owed never goes past the promise, counting its premieres.
-- A fill always finishes. The search for a day's next start passes over none that's workable, and a fill that wants a showing adds none only if no start on any of its days would do. The order of the days, and that it goes on until the promise is met or the room runs out, are only tested.
+- A fill always finishes, and its search for a day's next start passes over none that's workable.
 - A fill is one change to undo, and none if it adds nothing.
+- It isn't proved that a fill adds enough. That it goes on until the promise is met or the room runs out is only tested, and so is the order of the days.
 
 **After midnight**
 - A clock time from 00:00 to 05:59 is placed at the end of its business day, after the evening. A day's row for a screen has just that business day's showings, each once and in order.
-- A showing's business date is that of the day that it was entered for. Its calendar date is the next one if it starts after midnight, and otherwise the same. That's proved of the functions that word its day and time under the grid, and the dates and start in its row of the CSV.
-- The CSV's running order has each showing once. The page's sections have each once, under its business date, and a time gets `*` just when it's after midnight. Putting all of these together on the screen and in the files, and the names of days and months, are only tested.
+- A showing's business date is that of the day that it was entered for. Its calendar date is the next one if it starts after midnight, and otherwise the same. That holds under the grid and in the CSV.
+- For each export, every showing is picked once. On the page it goes under its business date, and its time gets `*` just when it's after midnight. Laying out the two files, and the names of days and months, are only tested.
 - Given the local date and hour, the coming week is the next one to open at 06:00 on a Thursday.
 
-**Promises.** These are about the changes to a week. That a form asks for the right one is only tested.
+**Promises**
 - Each showing counts once, toward its own film and version alone. No screen has two showings with the same start, even in a file that was edited by hand.
-- A promise's count is the week's own showings and its premieres, as they're described above, and nothing else. No premiere counts for two films, or is taken from a promise of its own week that needs it. Finding the file of the week before is only tested.
+- A promise's count is the week's own showings and its premieres, as they're described above, and nothing else. No premiere counts for two films, or is taken from a promise of its own week that needs it.
 - Adding, changing or deleting a showing touches no other, and moves the counts by that showing alone. A copied day counts in place of the day that it replaces. Changing or deleting a film or a screen leaves each showing with its own film, version and screen.
 - What's owed for a film is the sum of what it's short in each version, and the week's total is the sum over its films. Extra showings never make up for missing ones.
 
 **Saving**
-- A file is only written by `io.save`, which replaces it whole, and none is removed. No week is saved until the folder has been locked and a week has been loaded. After a save fails, no week counts as saved until one succeeds, and if the last try at the end fails, something is printed. What's in the file or the print, its name, and when it's saved are only tested.
+- A file is only ever replaced whole, and none is removed.
+- No week is saved until the folder has been locked and a week has been read. That the folder stays locked is only tested.
+- After a save fails, the week counts as unsaved until one succeeds. If the last try on quitting fails, something is printed.
+- When a week is saved, under what name, and what's in the file or the print are only tested.
 
 ## What's only tested
 
