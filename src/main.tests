@@ -1,7 +1,9 @@
 // These tests run the real main on a simulated machine, where waiting takes no time.
 import tasks
 import extra/tui
-import server/scenarios { HostProcess, becomes_true, read_file, start_command, write_file }
+import server/scenarios {
+  HostProcess, becomes_true, read_file, remove_file, start_command, write_file,
+}
 import ./calendar { Day }
 import ./helpers {
   Draft, LateShow, at, booked_late, cenote, cinema, cinema_with, drafted, opening_week,
@@ -372,6 +374,36 @@ test "wherever a save fails, the file ends up with the week that was on the scre
     scenarios.main_host().edit_disk(disk => disk.failing_changes = [])
     if each(true, false) { quit(program) } else { _ = tasks.sleep(save_interval * 2) }
     expect read_file(week_file) == folder.as_saved(cinema_with([showing(0, start)]))
+  })
+}
+
+fn cenote_at(start: Str) -> Text { folder.as_saved(cenote([showing(0, start)])) }
+
+test "a week that was changed elsewhere is left alone, and this one is printed" with scenarios {
+  theirs = folder.as_saved(cenote([showing(0, "12:00"), showing(1, "18:00")]))
+  (file, keys) = each((week_file, "+"), (earlier_file, "a1200\r+"))
+  scenarios.run(main, autostart: false, files: [(file, cenote_at("12:00"))], () => {
+    program = open()
+    write_file(week_file, theirs)
+    press(program, keys, "Not saved: the week's file was changed elsewhere")
+    program.type_text("q")
+    expect_failure(program, "\"start\": 725")
+    expect read_file(week_file) == theirs
+  })
+}
+
+test "a file that's replaced by an exact copy, or removed, is saved as usual" with scenarios {
+  with_saved_week(cenote([showing(0, "12:00")]), () => {
+    program = open()
+    remove_file(week_file)
+    if each(true, false) { write_file(week_file, cenote_at("12:00")) }
+    for start in ["12:05", "12:10"] {
+      program.type_text("+")
+      expect becomes_true(2s, () => read_file(week_file) == cenote_at(start))
+    }
+
+    quit(program)
+    expect not program.terminal_output().contains("Not saved")
   })
 }
 
