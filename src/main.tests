@@ -407,6 +407,65 @@ test "a file that's replaced by an exact copy, or removed, is saved as usual" wi
   })
 }
 
+type Steps = Int where 0 <= it < 4
+
+// What the manager does, or someone else does to the file. A week that's put there may well be one
+// that the program had before, as a backup is.
+type Happening = later | earlier | put_week(Steps) | add_blank_line | damage | remove
+
+fn moved_by(steps: Int) -> Text { cenote_at(calendar.clock_text(at("12:00") + steps * 5)) }
+
+test "a save only ever replaces what the program last read or wrote" (happenings: [Happening; 8])
+    with scenarios {
+  with_saved_week(cenote([showing(0, "12:00")]), () => {
+    program = open()
+    var steps = 0, is_unsaved = false, last_known = moved_by(0), in_file: Text? = moved_by(0)
+    for each in happenings {
+      match each {
+        :later | :earlier => {
+          program.type_text(if each is :later { "+" } else { "-" })
+          steps += if each is :later { 1 } else { -1 }
+          is_unsaved = true
+        }
+        :put_week(theirs) => in_file = moved_by(theirs)
+        :add_blank_line => in_file = "{last_known}\n"
+        :damage => in_file = ""
+        :remove => in_file = none
+      }
+
+      if each is not :later | :earlier {
+        if in_file is some(text) { write_file(week_file, text) } else { remove_file(week_file) }
+      }
+
+      if is_unsaved and (in_file is none or in_file == last_known) {
+        (in_file, last_known, is_unsaved) = (moved_by(steps), moved_by(steps), false)
+      }
+
+      _ = tasks.sleep(save_interval * 5 / 2)
+      expect read_file(week_file) == in_file
+      expect screen(program).contains("changed elsewhere") == is_unsaved
+    }
+
+    program.type_text("q")
+    expect program.wait_for_exit(2s) == if is_unsaved { 1 } else { 0 }
+    expect read_file(week_file) == in_file
+  })
+}
+
+test "a file that's changed elsewhere after a save has failed is left alone too" with scenarios {
+  with_saved_week(cenote([showing(0, "12:00")]), () => {
+    program = open()
+    good_changes = each(0..8)
+    scenarios.main_host().edit_disk(disk => disk.failing_changes = [good_changes])
+    program.type_text("+")
+    _ = tasks.sleep(save_interval * 3 / 2)
+    scenarios.main_host().edit_disk(disk => disk.failing_changes = [])
+    write_file(week_file, cenote_at("18:00"))
+    press(program, "+", "changed elsewhere")
+    expect read_file(week_file) == cenote_at("18:00")
+  })
+}
+
 test "it says so if there's no terminal, or no such week" with scenarios {
   with_saved_week(cinema(), () => {
     result = scenarios.run_command("cine --week 2027-01-14")
