@@ -16,6 +16,7 @@
 10. Filling what's owed never goes past the promise.
 11. The header, the films tab, a fill and the export's warning agree on what's owed.
 12. Working on one week never changes another week's file.
+13. A week that was saved elsewhere isn't saved over.
 
 ## Other rules
 - A business day runs from 06:00 to 05:59. A time from 00:00 to 05:59 that's entered for Friday means Friday night. The exported page marks it with `*`, and the CSV gives both dates.
@@ -46,4 +47,5 @@
 - Crews are numbered afresh for each week, so one that's still cleaning on Thursday morning may have another number in the new week.
 - Only one copy of the program can have a folder open. A damaged file is refused, and left as it is.
 - A save that fails is shown and tried again, even if the change has since been undone. If it still fails at the end, the week is printed, and the exit code is 1.
+- A week's file was changed elsewhere if any byte differs from what the program last read or wrote there, or if it had none and now has one. That's a save that fails. A file that has gone is written again, so long as its folder is there.
 - Undo goes back as far as the start of this run.

@@ -31,6 +31,13 @@ To have the program find the times, press `f` and choose the film, version, scre
 
 In the grid, `#2` is the crew that cleans after a showing. `X` marks an overlap or no time to clean, `C` no free crew, and `L` a crowded lobby. The strips below show how full the lobby is and how many crews are busy, with `!` where either is overwhelmed.
 
+## If a week was changed elsewhere
+
+In a synced folder, or after a backup is put back, the open week's file may no longer hold what the program last read or wrote. The program then leaves it alone, and says "Not saved: the week's file was changed elsewhere". Nothing is merged, so choose which to keep:
+
+- **The file's week.** Press `q`, which prints your week and exits with 1. Open the week again, and make your changes again.
+- **Your week.** With the program still open, move the week's file out of the folder. Yours is then saved in its place, and you have the other to compare.
+
 ## Premieres
 
 A film that opens on Thursday may have a premiere just after midnight on Wednesday night. That's still Wednesday's business day, so enter it in the week before. It then counts toward the opening week's promise, in its own version, with nothing to mark.
@@ -45,6 +52,7 @@ The films tab, the header, the export's warning and a fill all allow for premier
 
 - **Clock changes aren't allowed for.** Every day has 24 hours. In a border city such as Tijuana, a film that plays through 02:00 on the night that the clocks go forward ends an hour later than the grid says, so a start that the program finds for later that night may be too early.
 - **The weeks on either side are judged with the open week's crews and lobby,** even if their own house rules differ. So a start that's clear in this week, even one from a suggestion or a fill, can put a `C` or an `L` on a showing of a week with fewer crews or a smaller lobby. You only see that flag on opening that week, late on its Wednesday night or early on its Thursday.
+- **A change that's made elsewhere at the very moment of saving can be missed,** and saved over. The file is only checked as it's saved, so you also won't hear of an earlier one until your own next change.
 - **Only the forms refuse a name that's taken.** If a file is edited by hand to have two screens called "Sala 1", they're two screens, and their showings never clash. Of two films with one title, the first gets the premieres.
 - **A damaged week's file also keeps the weeks just before and after it from opening,** since their showings could run into its films. Mend the file, or move it out of the folder.
 
@@ -91,6 +99,7 @@ No week is opened without reading the weeks before and after it. The rules below
 **Saving**
 - A file is only ever replaced whole, and none is removed.
 - No week is saved until the folder has been locked and a week has been read. That the folder stays locked is only tested.
+- The week is only written where the save has just found no file, or one that holds what the program last read or wrote there, or was writing when a save failed. That it starts from the bytes that the week was read from is only tested.
 - After a save fails, the week counts as unsaved until one succeeds. If the last try on quitting fails, something is printed.
 - When a week is saved, under what name, and what's in the file or the print are only tested.
 
@@ -102,7 +111,7 @@ No week is opened without reading the weeks before and after it. The rules below
 - Which showings a fill adds, which is compared with following its steps by hand in random weeks, and how long it takes.
 - The text of the listings, which is read back for random weeks.
 - That the night between two weeks gets the same flags and suggestions as any other night.
-- Saving and loading, under crashes, a full disk, a failure at each step of a save, and a second copy of the program.
+- Saving and loading, under crashes, a full disk, a failure at each step of a save, a second copy of the program, a swapped folder, and random changes to the file from elsewhere.
 - The order in which crews take screens. For five screens that empty together, it's compared with trying every order. The search has a limit, so a much larger rush can be flagged though some order would get through it. In a rush that can't be done, more showings may be flagged than need be.
 
 ## What's checked as it runs

@@ -2,6 +2,7 @@
 //
 // Plans a cinema's week of showings on the terminal, and saves it in FOLDER as it changes.
 import cli
+import file_changes
 import io
 import screen_io { ScreenIo }
 import system
@@ -11,7 +12,7 @@ import zone
 import extra/term_ui as ui
 import ./app { App }
 import ./calendar { Thursday }
-import ./folder
+import ./folder { WeekFile }
 import ./promises
 import ./view
 import ./week { Week }
@@ -19,6 +20,8 @@ import ./week { Week }
 // A file is only ever replaced whole, and nothing is removed or renamed.
 claim never uses files except [
   io.save,
+  file_changes.snapshot,
+  file_changes.Snapshot.replace_if_unchanged,
   io.read,
   io.list_names,
   io.make_folders,
@@ -26,7 +29,9 @@ claim never uses files except [
   system.time_zone,
 ]
 
-claim never uses io.save except [folder.save, folder.export]
+// Only the listings are written without a look at what's there.
+claim never uses io.save except [folder.export]
+claim never uses file_changes.Snapshot.replace_if_unchanged except [folder.save]
 
 // Nothing is saved if the folder couldn't be locked, or the week couldn't be read.
 claim before folder.save(_, _, _) { io.lock returned _ and folder.load returned _ }
@@ -50,7 +55,7 @@ const time_to_stop = 5s
 const save_interval = 250ms
 
 // `saved` is the week as it was last saved or loaded, or none if a save has failed since.
-type State { app: App, saved: Week? }
+type State { app: App, file: WeekFile, saved: Week? }
 
 fn State.is_saved(self) -> Bool { @app.plan.week == @saved }
 
@@ -62,17 +67,21 @@ fn save(path: Path, edit state: State) {
   }
 
   state.saved = none
-  folder.save(path, state.app.first_date, state.app.plan.week)
+  folder.save(path, edit state.file, state.app.plan.week)
   state.saved = state.app.plan.week
 }
 
 // After a failure the manager can go on working, and the save is tried again.
 fn autosave(path: Path, edit state: State) {
   if not state.is_saved() and ui.every("save", save_interval) {
-    save(path, edit state) catch e { state.app.save_problem = "Not saved: {e}" }
+    save(path, edit state) catch e { state.app.save_problem = "Not saved: {why_not_saved(e)}" }
   }
 
   if state.is_saved() { state.app.save_problem.clear() }
+}
+
+fn why_not_saved(problem: io.Error) -> LogLine {
+  if problem.reason is :changed { "the week's file was changed elsewhere" } else { "{problem}" }
 }
 
 fn export(path: Path, edit app: App) {
@@ -131,12 +140,12 @@ fn lock_folder(path: Path) -> io.Lock {
   }
 }
 
-fn load(path: Path, first_date: Thursday) -> App {
-  App.new(
-    first_date,
-    folder.load(path, first_date),
-    folder.load_neighbors(path, first_date),
-  ) catch e {
+fn load(path: Path, first_date: Thursday) -> State {
+  {
+    (week, file) = folder.load(path, first_date)
+    app = App.new(first_date, week, folder.load_neighbors(path, first_date))
+    State { app, file, saved: week }
+  } catch e {
     message: LogLine = match e {
       io.Error(problem) => "can't read the week: {problem}"
       folder.Unreadable(file) => "the file for {file.first_date} isn't valid: {file.reason}"
@@ -149,8 +158,7 @@ fn load(path: Path, first_date: Thursday) -> App {
 fn run(options: Options) -> ui.Ending {
   (path, first_date) = (options.folder.path(), chosen_week(options))
   _lock = lock_folder(path)
-  app = load(path, first_date)
-  var state = State { app, saved: app.plan.week }
+  var state = load(path, first_date)
   ending = run_on_screen(path, edit state) catch e {
     save_or_print(path, edit state)
     fail Failure { message: "can't use the terminal: {e}" }
@@ -167,7 +175,7 @@ fn save_or_print(path: Path, edit state: State) {
   if state.is_saved() { return }
   save(path, edit state) catch e {
     Console.print(folder.as_saved(state.app.plan.week))
-    fail Failure { message: "can't save the week, so it's printed above: {e}" }
+    fail Failure { message: "can't save the week, so it's printed above: {why_not_saved(e)}" }
   }
 }
 
