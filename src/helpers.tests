@@ -60,6 +60,21 @@ pub fn cenote(showings: [Showing] = [], dubbed: week.Count = 10) -> Week {
   built
 }
 
+// One crew and three screens, with these showings of Cenote, and of Maratón, which is film 1.
+pub fn with_marathon(showings: [Showing] = []) -> Week {
+  var built = cenote()
+  built.add_screen(Screen { name: "Sala 3", seats: 200, cleaning_minutes: 20 })
+  built.add_film(Film { title: "Maratón", minutes: 660 })
+  for each in showings {
+    built.add_showing(each) catch _ { panic("two start together") }
+  }
+
+  built
+}
+
+// It ends at 11:45 on the next week's Thursday, and its screen is clean at 12:05.
+pub fn marathon(screen: Size) -> Showing { showing(screen, "00:30", day: 6, film: 1) }
+
 // The week that Cenote opens in, with no showings. Marea is listed after it.
 pub fn opening_week(dubbed: week.Count = 10, marea: Promise = Promise {}) -> Week {
   var built = cenote(dubbed: dubbed)

@@ -6,8 +6,8 @@ import server/scenarios {
 }
 import ./calendar { Day }
 import ./helpers {
-  Draft, LateShow, at, booked_late, cenote, cinema, cinema_with, drafted, opening_week,
-  premieres_by_hand, showing, wednesday, week_before,
+  Draft, LateShow, at, booked_late, cenote, cinema, cinema_with, drafted, marathon, opening_week,
+  premieres_by_hand, showing, wednesday, week_before, with_marathon,
 }
 import ./plan { Plan }
 import ./suggest
@@ -142,6 +142,40 @@ test "a fill waits for the week before, and is saved and exported" with scenario
 }
 
 const earlier_file = "cine/2027-01-07.json"
+
+const down = "\x1b[B"
+const up = "\x1b[A"
+const clear_field = "\x15"
+const fill_all = "f\t\t\t\t\t\t\t\ta\r"
+
+test "a renamed screen waits for last week's film, though another screen is deleted"
+    with scenarios {
+  earlier = folder.as_saved(with_marathon([marathon(2)]))
+  scenarios.run(main, autostart: false, files: [(earlier_file, earlier)], () => {
+    program = open()
+    press(program, "3d{down}e IMAX\r1{fill_all}", "Sala 3 IMAX, Thu 14 12:05")
+    press(program, "ua1330\ra1200\r", "Nearest workable start: 15:50")
+    quit(program)
+
+    again = open()
+    press(again, down, "Nearest workable start: 15:50")
+    quit(again)
+    expect read_file(earlier_file) == earlier
+    press(open("2027-01-07"), "[", "X00:30-11:45")
+  })
+}
+
+test "a renamed screen waits for last week's film, and not the one that has its old name"
+    with scenarios {
+  earlier = folder.as_saved(with_marathon([marathon(0)]))
+  scenarios.run(main, autostart: false, files: [(earlier_file, earlier)], () => {
+    program = open()
+    press(program, "3e{clear_field}VIP\r{down}e{clear_field}Sala 1\r", "VIP")
+    press(program, "1{fill_all}", "Sala 1, Thu 14 11:00")
+    press(program, "u{up}a1330\ra1200\r", "VIP, Thu 14 12:00")
+    press(program, "", "Nearest workable start: 15:50")
+  })
+}
 
 test "premieres count in the export's warning, and are only listed in their own week"
     with scenarios {
