@@ -1,6 +1,8 @@
 // These tests type at the view, with no terminal.
+import json
 import time { Date }
 import ./calendar { Day, Time }
+import ./folder
 import ./helpers {
   Booking, Draft, at, booked, cenote, cinema, cinema_with, drafted, first_date, premieres_by_hand,
   opening_week, showing, wednesday, week_before,
@@ -173,6 +175,91 @@ test "a clash with another week says which, on either side" {
   expect later.press("+u").contains(with_last)
   var earlier = Desk.new(night, Neighbors { after: morning })
   expect earlier.press("[").contains(with_next)
+}
+
+type Few = Int where 0 <= it < 4
+type ScreenEdit = add(name: Few) | rename(screen: Few, name: Few) | delete(screen: Few)
+
+// Opens one of several weeks in a row, as the program would, changes its screens and saves it. No
+// screen's seats are changed, so they tell which one it really is.
+fn edit_screens(edit files: List<Week?>, number: Size, change: ScreenEdit, new_seats: Int) {
+  latest = files[..number + 1].filter_map(file => file).last() else panic("the first has a file")
+  var desk = Desk.new(copy latest, Neighbors {
+    before: if number > 0 and files[number - 1] is some(week) { week } else { Week.new() },
+    after: if files.get(number + 1) is some(some(week)) { week } else { Week.new() },
+  })
+
+  _ = desk.press(match change {
+    :add(name) => "3a{clear_field}Sala {name + 1}\t{new_seats}\r"
+    :rename(_, _) if latest.screens.is_empty() => ""
+    :rename(screen, name) => "3{down.repeat(screen)}e{clear_field}Sala {name + 1}\r"
+    :delete(screen) => "3{down.repeat(screen)}d"
+  })
+
+  files[number] = json.decode_saved<Week>(folder.as_saved(desk.app.plan.week))
+}
+
+// The screens on which a late film in one week keeps an early one in the next from starting. Each
+// pair is given by its seats, and both weeks have to flag it.
+fn shared_screens(earlier: Week, later: Week) -> List<(Int, Int)> {
+  var pairs = List<(Int, Int)>()
+  for first, last_night in earlier.screens {
+    for second, next_morning in later.screens {
+      var night = earlier, morning = later
+      night.add_showing(showing(first, "05:00", day: 6))
+      morning.add_showing(showing(second, "06:00"))
+      clashes = Plan.new(night, Neighbors { after: morning }).flags(0).clash is not none
+      expect clashes == (Plan.new(morning, Neighbors { before: night }).flags(0).clash is not none)
+      if clashes { pairs.push((last_night.seats, next_morning.seats)) }
+    }
+  }
+
+  pairs
+}
+
+fn with_screens(numbers: [Few]) -> Week {
+  var week = Week.new()
+  week.add_film(Film { title: "Cenote", minutes: 105 })
+  for number in numbers {
+    week.add_screen(Screen { name: "Sala {number}", seats: number, cleaning_minutes: 20 })
+  }
+
+  week
+}
+
+test "a screen stays the same screen, whatever is done to the screens in any week" (
+  edits: [(Few, ScreenEdit); 8],
+) {
+  // These files are older than the edits, and the last two weeks have none.
+  second = each(with_screens([1, 2, 3]), with_screens([3, 2]))
+  var files: List<Week?> = [with_screens([1, 2, 3]), second, none, none]
+  var namesakes = List<(Size, Int, Int)>()
+  for step, (number, change) in edits {
+    edit_screens(edit files, number, change, 10 + step)
+    for first in 0..3 {
+      (some(earlier), some(later)) = (files[first], files[first + 1]) else continue
+      pairs = shared_screens(earlier, later)
+      kept = earlier.screens.filter(one => later.screens.any(other => other.seats == one.seats))
+      expect kept.all(screen => pairs.has((screen.seats, screen.seats)))
+
+      // Two that were entered separately are taken for one once they've had the same name.
+      for one in earlier.screens {
+        for other in later.screens {
+          pair = (one.seats, other.seats)
+          if one.name == other.name {
+            expect pairs.any(each => each.0 == one.seats or each.1 == other.seats)
+          }
+
+          if pairs.has(pair) and (one.name == other.name or kept.is_empty()) {
+            namesakes.push((first, one.seats, other.seats))
+          }
+
+          expect pairs.has(pair)
+            == (one.seats == other.seats or namesakes.has((first, one.seats, other.seats)))
+        }
+      }
+    }
+  }
 }
 
 test "a fill that's clear in its own week can flag the next, if that has fewer crews or less room" {
