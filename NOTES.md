@@ -17,6 +17,7 @@
 11. The header, the films tab, a fill and the export's warning agree on what's owed.
 12. Working on one week never changes another week's file.
 13. A week that was saved elsewhere isn't saved over.
+14. A suggestion or a fill leaves time for the previous film on that screen to end, whatever the screen is called now.
 
 ## Other rules
 - A business day runs from 06:00 to 05:59. A time from 00:00 to 05:59 that's entered for Friday means Friday night. The exported page marks it with `*`, and the CSV gives both dates.
@@ -43,7 +44,7 @@
 - Lengths are at most a day, and counts at most 99,999.
 - A week with no file starts with the house rules, screens and films of the latest earlier week, and no promises or showings. It gets a file at its first change.
 - A week is checked against the saved weeks just before and after it. Those of their showings that come within a day of it keep their own lengths, and share the open week's crews and lobby. Only the open week's showings are drawn, flagged, edited or exported, and only they and the premieres are counted.
-- A screen in another week is the one with the same name, or else one in the same position that has been renamed.
+- A screen that's added is another week's screen of the same name, unless that one is here under another name. It's then the same screen even if it's renamed. A new name doesn't stand for a deleted screen by taking its position, unless the two weeks have no other screen in common.
 - Crews are numbered afresh for each week, so one that's still cleaning on Thursday morning may have another number in the new week.
 - Only one copy of the program can have a folder open. A damaged file is refused, and left as it is.
 - A save that fails is shown and tried again, even if the change has since been undone. If it still fails at the end, the week is printed, and the exit code is 1.

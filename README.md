@@ -53,6 +53,7 @@ The films tab, the header, the export's warning and a fill all allow for premier
 - **Clock changes aren't allowed for.** Every day has 24 hours. In a border city such as Tijuana, a film that plays through 02:00 on the night that the clocks go forward ends an hour later than the grid says, so a start that the program finds for later that night may be too early.
 - **The weeks on either side are judged with the open week's crews and lobby,** even if their own house rules differ. So a start that's clear in this week, even one from a suggestion or a fill, can put a `C` or an `L` on a showing of a week with fewer crews or a smaller lobby. You only see that flag on opening that week, late on its Wednesday night or early on its Thursday.
 - **A change that's made elsewhere at the very moment of saving can be missed,** and saved over. The file is only checked as it's saved, so you also won't hear of an earlier one until your own next change.
+- **A screen is only followed through the changes that this program records.** One that's renamed here stays the same screen in the weeks on either side, whatever else is renamed, added or deleted. But after a change by an older version, or to a file's names by hand, a screen is the one with the same name, or else one in the same position whose name is new. That can be the wrong one, and then an overlap between the weeks is missed. The record is each screen's `identity` in the week's file, and an older version won't open a file that has it.
 - **Only the forms refuse a name that's taken.** If a file is edited by hand to have two screens called "Sala 1", they're two screens, and their showings never clash. Of two films with one title, the first gets the premieres.
 - **A damaged week's file also keeps the weeks just before and after it from opening,** since their showings could run into its films. Mend the file, or move it out of the folder.
 
@@ -62,7 +63,7 @@ These hold for any week. Working out the crews, the flags and a suggestion alway
 
 The proofs are about what the program works out. The keys, the forms, the messages and what's drawn are only tested.
 
-No week is opened without reading the weeks before and after it. The rules below allow for their showings that come within a day of it, judged with the open week's crews and lobby. A screen in those weeks is proved to be matched with the one that has its name. Finding their files, bringing in no showing that doesn't belong, and matching a screen that has been renamed are only tested. That match can go wrong if another screen has been deleted too, and then an overlap between the weeks is missed.
+No week is opened without reading the weeks before and after it. The rules below allow for their showings that come within a day of it, judged with the open week's crews and lobby. A screen in those weeks is proved to be matched with the one that it's recorded to be, or else with one that has its name and isn't recorded to be another. Finding their files, bringing in no showing that doesn't belong, and writing and reading that record, by which a renamed screen is known, are only tested.
 
 **Crews and flags**
 - A showing ends after its trailers and its film. It gets a crew for the screen's whole cleaning time, once the film is over, and no crew is in two places at once.
@@ -110,6 +111,7 @@ No week is opened without reading the weeks before and after it. The rules below
 - That working on a week leaves the other weeks' files as they were.
 - Which showings a fill adds, which is compared with following its steps by hand in random weeks, and how long it takes.
 - The text of the listings, which is read back for random weeks.
+- That a screen stays the same screen, from either week, through random renaming, adding and deleting in four weeks in a row.
 - That the night between two weeks gets the same flags and suggestions as any other night.
 - Saving and loading, under crashes, a full disk, a failure at each step of a save, a second copy of the program, a swapped folder, and random changes to the file from elsewhere.
 - The order in which crews take screens. For five screens that empty together, it's compared with trying every order. The search has a limit, so a much larger rush can be flagged though some order would get through it. In a rush that can't be done, more showings may be flagged than need be.

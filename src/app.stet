@@ -3,6 +3,7 @@ import ./calendar { Day, Thursday, Time, days_per_week }
 import ./entry { Subject }
 import ./fill { Request }
 import ./form { Form, Label }
+import ./identity
 import ./neighbors { Neighbors }
 import ./plan { Plan }
 import ./promises
@@ -271,7 +272,7 @@ pub fn App.delete_selection(edit self) {
   var week = copy @plan.week
   {
     match @selection() {
-      some(:screen(some(index))) => week.remove_screen(index)
+      some(:screen(some(index))) => identity.remove_screen(edit week, @plan.neighbors, index)
       some(:film(some(index))) => week.remove_film(index)
       some(:showing(some(index), _)) => week.remove_showing(index)
       else => return
@@ -346,7 +347,7 @@ pub fn App.go_to_next_flag(edit self) {
 pub fn App.submit(edit self) -> Label? {
   edit dialog = @dialog else return none
   var week = copy @plan.week
-  request = entry.apply(edit week, dialog.subject, dialog.form) catch invalid {
+  request = entry.apply(edit week, @plan.neighbors, dialog.subject, dialog.form) catch invalid {
     dialog.error = invalid.message
     return invalid.label
   }

@@ -2,6 +2,8 @@
 import ./calendar { Day, Thursday, Time, clock_text, days_per_week, minutes_per_day }
 import ./fill { Amount, Request }
 import ./form { Form, Invalid, Label, choice, value, words }
+import ./identity
+import ./neighbors { Neighbors }
 import ./week { Film, House, Promise, Screen, Showing, Version, Week, max_count }
 
 // What a form is about. A position is none for something that's being added. A showing's or a
@@ -27,9 +29,9 @@ pub fn form_for(week: Week, first_date: Thursday, subject: Subject) -> Form {
 
 // If this fails, the week is as it was. A fill takes more than the week to work out, so it's
 // returned for the caller to make.
-pub fn apply(edit week: Week, subject: Subject, form: Form) -> Request? {
+pub fn apply(edit week: Week, neighbors: Neighbors, subject: Subject, form: Form) -> Request? {
   match subject {
-    :screen(index) => apply_screen(edit week, index, form)
+    :screen(index) => apply_screen(edit week, neighbors, index, form)
     :film(index) => apply_film(edit week, index, form)
     :showing(index, _) => apply_showing(edit week, index, form)
     :house => week.house = read_house(form)
@@ -57,14 +59,18 @@ fn screen_form(week: Week, index: Size?) -> Form {
   }
 }
 
-fn apply_screen(edit week: Week, index: Size?, form: Form) {
+fn apply_screen(edit week: Week, neighbors: Neighbors, index: Size?, form: Form) {
   screen = Screen {
     name: form.name(:name, other_names(week.screens.map(each => each.name), index)),
     seats: form.number(:seats, 1, max_count),
     cleaning_minutes: form.number(:cleaning, 1, minutes_per_day),
   }
 
-  if index is some(at) { week.change_screen(at, screen) } else { week.add_screen(screen) }
+  if index is some(at) {
+    identity.change_screen(edit week, neighbors, at, screen)
+  } else {
+    identity.add_screen(edit week, neighbors, screen)
+  }
 }
 
 fn film_form(week: Week, index: Size?) -> Form {

@@ -3,6 +3,7 @@ import ./calendar { Day, Time }
 import ./clashes { stay_apart }
 import ./crews { Cleaning }
 import ./lobby { headcount }
+import ./identity
 import ./neighbors { Side }
 import ./plan { Plan }
 import ./promises
@@ -313,7 +314,7 @@ pub proof fn it_allows_for_neighbors(before: Plan, after: Plan, index: Size, sid
   spec other = if side < 0 { after.neighbors.before } else { after.neighbors.after }
 
   require is_harmless(before, after) and is_new(before, after, index) and at < other.showings.size
-  require neighbors.same_screen(after.week.screens, other.screens, other.showings[at].screen)
+  require identity.same_screens(after.week.screens, other.screens, side)[other.showings[at].screen]
     == after.week.showings[index].screen
 
   spec ours = after.week.showings[index]

@@ -13,6 +13,7 @@ import extra/term_ui as ui
 import ./app { App }
 import ./calendar { Thursday }
 import ./folder { WeekFile }
+import ./identity
 import ./promises
 import ./view
 import ./week { Week }
@@ -38,6 +39,17 @@ claim before folder.save(_, _, _) { io.lock returned _ and folder.load returned 
 
 // No week is opened without the ones before and after it.
 claim before App.new(date, _, neighbors) { folder.load_neighbors(_, date) returned neighbors }
+
+// No screen is added, renamed or deleted without keeping track of which is which.
+claim never uses Week.add_screen except [identity.add_screen]
+
+claim never uses Week.change_screen except [
+  identity.add_screen,
+  identity.change_screen,
+  identity.remove_screen,
+]
+
+claim never uses Week.remove_screen except [identity.remove_screen]
 
 // Plans a cinema's week of showings.
 data Options {

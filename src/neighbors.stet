@@ -1,5 +1,6 @@
 // The weeks before and after, whose showings use the same screens, crews and lobby as this one's.
 import ./calendar { minutes_per_day, minutes_per_week }
+import ./identity { same_screens }
 import ./timeline { Slot }
 import ./week { Screen, Week }
 
@@ -44,27 +45,14 @@ pub fn seen_from(screens: [Screen], other: Week, side: Side) -> List<Slot> {
       and result[i].end == theirs[i].end + side * 7 * 24 * 60
       and result[i].cleaning_minutes == theirs[i].cleaning_minutes
       and result[i].people == theirs[i].people
-      and result[i].screen == same_screen(screens, other.screens, theirs[i].screen)
+      and result[i].screen == same_screens(screens, other.screens, side)[theirs[i].screen]
   }
 
+  ours = same_screens(screens, other.screens, side)
   timeline.slots_of(other).map(slot => Slot {
     ..slot,
-    screen: same_screen(screens, other.screens, slot.screen),
+    screen: ours[slot.screen],
     start: slot.start + side * minutes_per_week,
     end: slot.end + side * minutes_per_week,
   })
-}
-
-// Which of our screens is the one at this position in another week. It's the one with its name, or
-// else one in the same position that has been renamed. If there's none, it's past the end of ours.
-pub fn same_screen(ours: [Screen], theirs: [Screen], at: Size) -> Size {
-  require at < theirs.size
-
-  claim if ours.any(screen => screen.name == theirs[at].name) {
-    result < ours.size and ours[result].name == theirs[at].name
-  }
-
-  if ours.find_where(screen => screen.name == theirs[at].name) is some(found) { return found }
-  if at < ours.size and theirs.all(screen => screen.name != ours[at].name) { return at }
-  ours.size + at
 }

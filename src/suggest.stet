@@ -3,6 +3,7 @@ import ./calendar { Time }
 import ./clashes { stay_apart }
 import ./crews { Cleaning }
 import ./lobby
+import ./identity
 import ./neighbors { Side }
 import ./plan { Plan }
 import ./timeline { Slot, describes }
@@ -179,7 +180,7 @@ pub proof fn it_allows_for_neighbors(plan: Plan, index: Size, start: Time, side:
 
   require index < plan.week.showings.size and nearest_start(plan, index) == some(start)
   require at < other.showings.size
-  require neighbors.same_screen(plan.week.screens, other.screens, other.showings[at].screen)
+  require identity.same_screens(plan.week.screens, other.screens, side)[other.showings[at].screen]
     == plan.week.showings[index].screen
 
   spec ours = Showing { ..plan.week.showings[index], start }

@@ -23,7 +23,23 @@ pub table Version | code: Str | title: Str {
 pub data Promise { dubbed: Count = 0, subtitled: Count = 0, spanish: Count = 0 }
 
 pub data Film { title: Name, minutes: Length, promise: Promise = Promise {} }
-pub data Screen { name: Name, seats: Capacity, cleaning_minutes: Length }
+pub type ScreenId = u32
+
+// Who a screen is, whatever it's called. `name` is the one that it had when this was written, which
+// gives away an edit by hand. The weeks on either side may know it by other ids.
+pub data Identity {
+  name: Name,
+  id: ScreenId,
+  last_week: ScreenId? = none,
+  next_week: ScreenId? = none,
+}
+
+pub data Screen {
+  name: Name,
+  seats: Capacity,
+  cleaning_minutes: Length,
+  identity: Identity? = none,
+}
 
 // `film` and `screen` are positions in the week's lists. The trailers begin at `start`.
 pub data Showing {

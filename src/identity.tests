@@ -1,0 +1,87 @@
+import json
+import ./helpers { cinema }
+
+fn named(names: [Str]) -> List<Screen> {
+  names.map(name => Screen { name, seats: 100, cleaning_minutes: 10 })
+}
+
+fn matched(ours: [Str]) -> List<Size> { same_screens(named(ours), named(["A", "B", "C"]), -1) }
+
+test "a screen is known by its name, or by its position if it has been renamed" {
+  expect matched(["A", "B", "C", "D"]) == [0, 1, 2]
+  expect matched(["C", "A", "B"]) == [1, 2, 0]
+  expect matched(["A", "Macro", "C"]) == [0, 1, 2]
+}
+
+test "a screen that has been deleted isn't taken for another" {
+  expect matched(["B", "C"]) == [2, 0, 1]
+  expect matched(["A", "B"]) == [0, 1, 4]
+}
+
+fn rename(edit week: Week, index: Size, name: Str, neighbors: Neighbors = Neighbors {}) {
+  change_screen(edit week, neighbors, index, Screen { ..week.screens[index], name })
+}
+
+fn week_of(names: [Str]) -> Week {
+  var built = Week.new()
+  for screen in named(names) { built.add_screen(screen) }
+  built
+}
+
+// Sala 1 is deleted, and the other two are numbered afresh.
+fn renumbered() -> Week {
+  var week = cinema()
+  remove_screen(edit week, Neighbors {}, 0)
+  for at in 0..2 { rename(edit week, at, "Sala {at + 1}") }
+  week
+}
+
+test "a screen that's added isn't taken for one that was deleted, unless it has its name" {
+  (name, position) = each(("Terraza", 5), ("Sala 3", 2))
+  var week = cinema()
+  remove_screen(edit week, Neighbors { before: cinema() }, 2)
+  add_screen(edit week, Neighbors { before: cinema() }, named([name])[0])
+  expect same_screens(week.screens, cinema().screens, -1) == [0, 1, position]
+}
+
+test "a screen that an older file had renamed is still matched after other changes" {
+  neighbors = Neighbors { before: week_of(["A", "B", "C"]) }
+  var week = week_of(["A", "B", "Macro"])
+  remove_screen(edit week, neighbors, 0)
+  rename(edit week, 1, "IMAX", neighbors)
+  expect same_screens(week.screens, neighbors.before.screens, -1) == [2, 0, 1]
+}
+
+test "a week that's written by hand with the new names is matched by them" {
+  expect same_screens(renumbered().screens, cinema().screens, -1) == [2, 0, 1]
+  expect same_screens(renumbered().screens, named(["Sala 1", "Sala 2"]), 1) == [0, 1]
+}
+
+test "a list of screens that's edited by hand goes by its names" {
+  var week = renumbered()
+  week.add_screen(Screen {
+    ..week.screens[0],
+    name: "Sala 3",
+    identity: each(none, week.screens[0].identity),
+  })
+
+  expect same_screens(week.screens, cinema().screens, -1) == [0, 1, 2]
+  expect same_screens(week.screens, renumbered().screens, 1) == [0, 1]
+  expect same_screens(renumbered().screens, week.screens, -1) == [0, 1, 4]
+}
+
+test "a change of seats keeps a screen's record, and adds none" {
+  var week = each(cinema(), renumbered())
+  expected = Screen { ..week.screens[0], seats: 100, cleaning_minutes: 10 }
+  change_screen(edit week, Neighbors {}, 0, named(["Sala 1"])[0])
+  expect week.screens[0] == expected
+}
+
+test "an id that has been saved still names its screen in an older file" {
+  saved = json.decode_saved<Week>(
+    `{"screens": [{"name": "IMAX", "seats": 9, "cleaning_minutes": 9,`
+      + `"identity": {"name": "IMAX", "id": 773209710}}]}`
+  )
+
+  expect same_screens(saved.screens, cinema().screens, -1) == [1, 2, 0]
+}
