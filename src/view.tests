@@ -5,7 +5,7 @@ import ./calendar { Day, Time }
 import ./folder
 import ./helpers {
   Booking, Draft, at, booked, cenote, cinema, cinema_with, drafted, first_date, premieres_by_hand,
-  opening_week, showing, wednesday, week_before,
+  opening_week, showing, wednesday, week_before, with_marathon,
 }
 import ./listings
 import ./neighbors { Neighbors }
@@ -749,6 +749,29 @@ test "the line's Wednesday is the day before the week, in any year" {
   (date, text) = each(("2026-01-01", "Wed 31 Dec"), ("0001-01-04", "Wed 3 Jan"))
   thursday = Date.parse(date) else panic("that's a date")
   expect wording.premieres(thursday, 1) == "Includes 1 premiere from {text}."
+}
+
+fn premiere(screen: Size, start: Str) -> Showing { showing(screen, start, day: 6) }
+
+test "a suggestion that costs premieres says so, and neither an undo nor a harmless move does" {
+  var week =
+    with_marathon([0, 1].map(screen => Showing { ..premiere(screen, "00:15"), percent_full: 100 }))
+  week.house.crews = 2
+  var desk = Desk.new(week)
+  expect desk.press("[s").ends_with(
+    "Moved to 23:55. Press n for the next flag, or u to undo.\nCareful: 2 premieres no longer count."
+  )
+  expect not desk.press("u").contains("Careful")
+  screen = desk.press("+")
+  expect screen.contains("Wed 20 00:20") and not screen.contains("Careful")
+}
+
+test "a copied day says so if it replaces a premiere, or shows its film sooner" {
+  var desk = Desk.new(with_marathon([showing(0, "12:00", film: 1), premiere(0, "00:05")]))
+  warned = "Copied. Press u to undo. Careful: 1 premiere no longer counts."
+  expect desk.press("ca\r").ends_with(warned)
+  expect desk.press("u[cf\r").ends_with(warned)
+  expect desk.press("u]cf\r").ends_with("Copied. Press u to undo.")
 }
 
 test "the help lists the keys, and takes none of them while it's open" {
