@@ -4,8 +4,8 @@ import time { Date }
 import ./calendar { Day, Time }
 import ./folder
 import ./helpers {
-  Booking, Draft, at, booked, cenote, cinema, cinema_with, drafted, first_date, premieres_by_hand,
-  opening_week, showing, wednesday, week_before, with_marathon,
+  Booking, Draft, LateShow, at, booked, booked_late, cenote, cinema, cinema_with, drafted,
+  first_date, premieres_by_hand, opening_week, showing, wednesday, week_before, with_marathon,
 }
 import ./listings
 import ./neighbors { Neighbors }
@@ -772,6 +772,63 @@ test "a copied day says so if it replaces a premiere, or shows its film sooner" 
   expect desk.press("ca\r").ends_with(warned)
   expect desk.press("u[cf\r").ends_with(warned)
   expect desk.press("u]cf\r").ends_with("Copied. Press u to undo.")
+}
+
+// Each is all the keys for one change, from the grid.
+const changes = [
+  "+",
+  "-",
+  "d",
+  "s",
+  "u",
+  "c\r",
+  "ca\r",
+  "a\r",
+  "a2300\r",
+  "e2355\r",
+  "e0000\r",
+  "f\r",
+  "h20\r",
+  "e\t{right}\r",
+  "e\t\t{right}\r",
+  "e\t\t\t\t\t{left}\r",
+  "2d",
+  "2e 2\r",
+  "2e\t\t5\r",
+  "2aRoma\t135\r",
+  "3d",
+]
+
+// The premieres of the film that runs this long, which no change above alters, with no promises.
+fn premieres_of(take week: Week, minutes: Int) -> Int {
+  for at in 0..week.films.size {
+    week.change_film(at, Film { ..week.films[at], promise: Promise {} })
+  }
+
+  premieres_by_hand(week).count(each => week.films[each.film].minutes == minutes)
+}
+
+test "any change but an undo says just how many premieres it costs" (
+  shows: List<LateShow>,
+  steps: [(u8, Few); 10],
+) {
+  var desk = Desk.new(booked_late(shows))
+  for (choice, row) in steps {
+    desk.app.go_to(Place { day: if row < 3 { 6 } else { 0 }, screen: row % 3, film: row % 2 })
+    (before, keys) = (desk.app.plan.week, changes[Int(choice) % changes.size])
+    screen = desk.press(keys)
+    lost = [105, 90, 135].sum(minutes => {
+      max(premieres_of(before, minutes) - premieres_of(desk.app.plan.week, minutes), 0)
+    })
+
+    match if keys == "u" { 0 } else { lost } {
+      0 => expect not screen.contains("Careful")
+      1 => expect screen.ends_with("Careful: 1 premiere no longer counts.")
+      else => expect screen.ends_with("Careful: {lost} premieres no longer count.")
+    }
+
+    expect not desk.press(escape).contains("Careful")
+  }
 }
 
 test "the help lists the keys, and takes none of them while it's open" {
