@@ -1,7 +1,7 @@
 # Notes
 
 ## Open questions
-- **Which promise gets a premiere, if the week that it's in also promises that film and version?** The ticket counts it toward the opening week, but its own week already counts it, and rule 6 says that a showing counts once. For now its own week's promise comes first, and only the premieres beyond that count toward the opening week. So with 1 promised and 2 premieres, the opening week gets 1. A manager who sets the earlier promise to 0 gets both.
+- **Should retitling a film warn that its premieres no longer match the next week's title?** For now it doesn't. The warning is for a film that's left with fewer premieres in the open week, and a new title, like a new promise or version, leaves it with as many. The next week's count can fall all the same.
 
 ## Rules that must always hold
 1. A suggested start always leaves time for the previous film to end and for a free crew to clean, and leaves the same for the film that follows, even if that film is in another week.
@@ -18,6 +18,7 @@
 12. Working on one week never changes another week's file.
 13. A week that was saved elsewhere isn't saved over.
 14. A suggestion or a fill leaves time for the previous film on that screen to end, whatever the screen is called now.
+15. No change costs a premiere without saying so.
 
 ## Other rules
 - A business day runs from 06:00 to 05:59. A time from 00:00 to 05:59 that's entered for Friday means Friday night. The exported page marks it with `*`, and the CSV gives both dates.
@@ -35,7 +36,8 @@
 - A fill adds one showing at a time, to the chosen day with the fewest of that film and version on all screens, or the earliest of those that tie. It gets the earliest five-minute start that's workable, as for a suggestion, and later than any that this fill has added on that day. A day with no such start drops out.
 - "What's owed" stops when the whole week meets that film's promise in that version, and "As many as fit" ignores the promise. Both stop when every day has dropped out.
 - After a fill, the grid has the cursor on the earliest new showing. One line gives the number added, the number still owed, whether "What's owed" ran out of room, and any new showings that are flagged. One undo takes it all back. A fill that adds nothing says that nothing is owed or that there's no room, stays in its tab, and leaves nothing to undo.
-- A premiere is a showing from 00:00 to 05:59 on the Wednesday night of the saved week just before, if that week has no showing of its film, in any version, before that midnight. It counts, in its own version, toward the promise of the film with exactly the same title in the open week, unless its own week's promise needs it. If a file that was edited by hand has two films with that title, the first gets it.
+- A premiere is a showing from 00:00 to 05:59 on the Wednesday night of the saved week just before, if that week has no showing of its film, in any version, before that midnight. It counts, in its own version, toward the promise of the film with exactly the same title in the open week, unless its own week's promise needs it. That promise comes first, and is met from that week's own showings alone, so with 1 promised and 2 premieres, the opening week gets 1. If a file that was edited by hand has two films with that title, the first gets it.
+- The number in "Careful: 2 premieres no longer count." is the total over the films that lose some, in all versions, whatever is promised and whether or not the next week has a file. A film that gains some doesn't make up for another. It follows the change's message, on a line of its own if it doesn't fit, until the next key. Suggestions and fills don't avoid such a change.
 - Premieres count wherever a promise does: in the films tab, the header, the export's warning, and a fill's form, stopping point and message. They're on none of the days when a fill chooses the day with the fewest.
 - While the selected film has premieres counted, a line under the films table gives their number, in all versions together, and their Wednesday. They're counted even in a version that has no promise, as in 1/0.
 - A showing that clashes counts toward its promise. It can be entered, saved and exported, and an export warns of what's flagged or owed. Only a second showing on the same screen at the same minute is refused.

@@ -48,6 +48,8 @@ A film that opens on Thursday may have a premiere just after midnight on Wednesd
 
 The films tab, the header, the export's warning and a fill all allow for premieres, and the films tab has a line such as "Includes 2 premieres from Wed 13 Jan." for the selected film. When a fill evens out the days, a premiere is on none of them. It's drawn, edited and exported only in the week where it was entered.
 
+A change that leaves a film with fewer premieres in the open week is still made, but says "Careful: 2 premieres no longer count." That may be a suggestion that moves one before midnight, a copied day, or a fill that shows the film earlier in the week. Press `u` to take it back. An undo gives no such warning.
+
 ## Limits
 
 - **Clock changes aren't allowed for.** Every day has 24 hours. In a border city such as Tijuana, a film that plays through 02:00 on the night that the clocks go forward ends an hour later than the grid says, so a start that the program finds for later that night may be too early.
@@ -94,6 +96,7 @@ No week is opened without reading the weeks before and after it. The rules below
 **Promises**
 - Each showing counts once, toward its own film and version alone. No screen has two showings with the same start, even in a file that was edited by hand.
 - A promise's count is the week's own showings and its premieres, as they're described above, and nothing else. No premiere counts for two films, or is taken from a promise of its own week that needs it.
+- Every change but an undo works out how many of the open week's premieres it costs, film by film. That the warning is then shown, and that deleting a film costs none, are only tested.
 - Adding, changing or deleting a showing touches no other, and moves the counts by that showing alone. A copied day counts in place of the day that it replaces. Changing or deleting a film or a screen leaves each showing with its own film, version and screen.
 - What's owed for a film is the sum of what it's short in each version, and the week's total is the sum over its films. Extra showings never make up for missing ones.
 

@@ -46,6 +46,9 @@ pub type App {
   pub is_showing_help: Bool = false,
   // What came of the last key.
   pub notice: Text = "",
+  // How many premieres the last key's change cost. It's apart from the notice, so that no other
+  // message can take its place.
+  pub readonly lost_premieres: Int = 0,
   // Why the last change isn't saved. It stays until it is.
   pub save_problem: Text = "",
   // How things were before each change, for undo.
@@ -56,6 +59,12 @@ pub type App {
 
   // No change to this week loses sight of the weeks before and after.
   claim every method { @plan.neighbors == old @plan.neighbors }
+
+  // No change but an undo costs a premiere without counting it.
+  claim every pub method except [undo] {
+    @plan.week == old @plan.week
+      or @lost_premieres == promises.lost_premieres(old @plan.week, @plan.week)
+  }
 
 pub fn App.new(first_date: Thursday, take week: Week, take neighbors: Neighbors) -> App {
   claim result.plan.week == old week and result.plan.neighbors == old neighbors
@@ -138,6 +147,7 @@ fn App.change_to(edit self, take week: Week) {
   }
 
   if week == @plan.week { return }
+  @lost_premieres = promises.lost_premieres(@plan.week, week)
   @past.push((Frozen.of(@plan.week), @place))
   @restore(week, @place)
 }
@@ -164,6 +174,11 @@ pub fn App.undo(edit self) {
 }
 
 fn App.say(edit self, notice: Str) { @notice = notice }
+
+pub fn App.clear_notice(edit self) {
+  @notice.clear()
+  @lost_premieres = 0
+}
 
 fn App.open(edit self, subject: Subject) {
   @dialog = Dialog { subject, form: entry.form_for(@plan.week, @first_date, subject) }

@@ -59,6 +59,40 @@ fn is_in_last_small_hours(showing: Showing) -> Bool {
   showing.day == days_per_week - 1 and calendar.is_after_midnight(showing.start)
 }
 
+fn is_shown_before_last_midnight(week: Week, film: Size) -> Bool {
+  week.showings.any(each => each.film == film and not is_in_last_small_hours(each))
+}
+
+spec fn premiere_count(week: Week, film: Int) -> Int {
+  week.showings.count(each => each.film == film and is_premiere(week, each))
+}
+
+// How many premieres a film has in its own week, in all versions and whatever is promised.
+fn own_premieres(week: Week, film: Size) -> Size {
+  claim result == premiere_count(week, film)
+
+  if is_shown_before_last_midnight(week, film) { return 0 }
+  week.showings.count(each => each.film == film)
+}
+
+// How many premieres one change costs. A film that gains some doesn't make up for another.
+pub fn lost_premieres(before: Week, after: Week) -> Int {
+  claim if after.films.size >= before.films.size {
+    result == range_list(0, before.films.size)
+      .sum(film => max(premiere_count(before, film) - premiere_count(after, film), 0))
+  }
+
+  // Deleting a film moves the others up the list, but takes no showing from any of them.
+  if after.films.size < before.films.size { return 0 }
+
+  var total = 0
+  for film in 0..before.films.size {
+    total += max(own_premieres(before, film) - own_premieres(after, film), 0)
+  }
+
+  total
+}
+
 // How many premieres a week passes on to the next. A showing only counts once, so it keeps those
 // that its own promise needs.
 fn passed_on(earlier: Week, film: Size, version: Version) -> Size {
@@ -70,10 +104,7 @@ fn passed_on(earlier: Week, film: Size, version: Version) -> Size {
   spec had = earlier.showings.count(each => each.film == film and each.version == version)
   claim had - result >= min(had, promised_in(earlier.films[film].promise, version))
 
-  if earlier.showings.any(each => each.film == film and not is_in_last_small_hours(each)) {
-    return 0
-  }
-
+  if is_shown_before_last_midnight(earlier, film) { return 0 }
   max(shown(earlier.showings, film, version) - promised_in(earlier.films[film].promise, version), 0)
 }
 

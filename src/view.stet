@@ -9,11 +9,12 @@ import ./help_view
 import ./list_views
 import ./promises
 import ./styles
+import ./wording
 
 pub fn show(edit app: App) {
   // A notice lasts until the next key.
   ui.intercept_keys(_ => {
-    app.notice.clear()
+    app.clear_notice()
     false
   })
 
@@ -92,9 +93,19 @@ table key_hints(tab: Tab) -> Str {
 
 fn status_line(app: App) {
   if not app.save_problem.is_empty() { ui.text(app.save_problem, style: styles.alarm) }
-  if app.notice.is_empty() {
+  if app.lost_premieres > 0 {
+    notice_with_warning(app.notice, wording.lost_premieres(app.lost_premieres))
+  } else if app.notice.is_empty() {
     ui.label(key_hints(app.place.tab), style: styles.muted)
   } else {
     ui.text(app.notice, style: styles.caution)
   }
+}
+
+// The warning has a line of its own if it would otherwise be split.
+fn notice_with_warning(notice: Str, warning: Str) {
+  ui.with_size(height: :fit, (columns, _) => {
+    gap = if tui.display_width("{notice} {warning}") <= columns { " " } else { "\n" }
+    ui.text("{notice}{gap}{warning}".trim_start(), style: styles.caution)
+  })
 }

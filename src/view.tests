@@ -774,6 +774,21 @@ test "a copied day says so if it replaces a premiere, or shows its film sooner" 
   expect desk.press("u]cf\r").ends_with("Copied. Press u to undo.")
 }
 
+test "a fill's longest message leaves room for the warning, and for a failed save" {
+  var week = cenote([premiere(1, "00:05")], dubbed: 99_999)
+  week.house.lobby_capacity = 99
+  var desk = Desk.new(week)
+  desk.app.save_problem = "Not saved: the week's file was changed elsewhere"
+  expect desk.press("f\r")
+    .ends_with("no room for more. Press u to undo.\nCareful: 1 premiere no longer counts.")
+}
+
+test "a premiere that goes to another film is lost, and none is lost with another film's deletion" {
+  var desk = Desk.new(week_before([wednesday(0, "00:05")]))
+  expect not desk.press("2d").contains("Careful") and desk.app.plan.week.films.size == 1
+  expect desk.press("u1[e\t{right}\r").ends_with("\nCareful: 1 premiere no longer counts.")
+}
+
 // Each is all the keys for one change, from the grid.
 const changes = [
   "+",

@@ -91,6 +91,10 @@ pub fn premieres(first_date: Thursday, count: Int) -> Text {
   "Includes {count.with_noun("premiere", "premieres")} from {calendar.long_date(wednesday)}."
 }
 
+pub fn lost_premieres(count: Int) -> Text {
+  "Careful: {count.with_noun("premiere no longer counts", "premieres no longer count")}."
+}
+
 // What came of a fill, given the plan that it left. With the largest numbers, it takes 79 columns.
 pub fn fill_outcome(plan: Plan, request: Request, added: Size, flagged: Size) -> Text {
   owed = promises.progress(plan, request.film, request.version).missing()
