@@ -846,6 +846,39 @@ test "any change but an undo says just how many premieres it costs" (
   }
 }
 
+// Each film is on the screen in the same position, an hour after the one before.
+fn named_cinema(screens: [Str], films: [Str]) -> Week {
+  var week = Week.new()
+  week.house.crews = 1
+  for name in screens {
+    week.add_screen(Screen { name, seats: 200, cleaning_minutes: 20 })
+  }
+
+  for number, title in films {
+    week.add_film(Film { title, minutes: 105 })
+    week.add_showing(showing(number, "{12 + number}:00", film: number))
+  }
+
+  week
+}
+
+test "long names that begin alike can be told apart" {
+  saga = "Los Juegos del Hambre: Sinsajo - Parte"
+  var desk =
+    Desk.new(named_cinema(["Sala Tradicional 1", "Sala Tradicional 2"], ["{saga} 1", "{saga} 2"]))
+  expect desk.press("4")
+    .contains("14:00-14:20 Sala Tradicional 1\n15:00-15:20 Sala Tradicional 2\n")
+
+  grid = desk.press("1")
+  expect grid.contains("al 1 12:00-14:00") and grid.contains("al 2 13:00-15:00")
+  for screen in [grid, desk.press("2")] {
+    expect screen.contains("te 1") and screen.contains("te 2")
+  }
+
+  expect desk.press(each("1e\t", "1f")).contains("Film ‹ {saga} 1 ›")
+  expect desk.press(right).contains("Film ‹ {saga} 2 ›")
+}
+
 test "the help lists the keys, and takes none of them while it's open" {
   var desk = Desk.new(cinema_with([showing(0, "12:00")]))
   expect desk.press("?d").contains("take the suggested start")
