@@ -1,6 +1,7 @@
 // These tests type at the view, with no terminal.
 import json
 import time { Date }
+import unicode
 import ./calendar { Day, Time }
 import ./folder
 import ./helpers {
@@ -877,6 +878,68 @@ test "long names that begin alike can be told apart" {
 
   expect desk.press(each("1e\t", "1f")).contains("Film ‹ {saga} 1 ›")
   expect desk.press(right).contains("Film ‹ {saga} 2 ›")
+}
+
+type NameLength = Int where 6 <= it <= 90
+
+// A name of that many characters, which may be wide or have an accent as a separate mark.
+fn long_name(first: Str, filler: Str, length: NameLength, last_four: Str) -> Text {
+  "{first}{unicode.first_graphemes(filler.repeat(length), length - 6)}x{last_four}"
+}
+
+// What's on the screen, without the spaces, line breaks and borders at which a name may wrap.
+fn Desk.run_together(edit self, keys: Str) -> Text { squeezed(@press(keys)) }
+
+fn squeezed(text: Str) -> Text {
+  text.replace("│", "").replace("┃", "").words().list().join("")
+}
+
+test "a name of up to 60 characters is whole in the rounds and the choices" (
+  lengths: (NameLength, NameLength),
+) {
+  filler = each("abc", "de la ", "映画", "e\u{301}")
+  name = long_name("S", filler, min(lengths.0, 60), "1234")
+  title = long_name("T", filler, min(lengths.1, 60), "5678")
+
+  // The round is long enough to scroll, and every cleaning after the first is late.
+  var week = named_cinema([name], [title])
+  for minute in 10..40 { week.add_showing(showing(0, "12:{minute}")) }
+  var desk = Desk.new(week)
+  expect desk.run_together("4").contains(squeezed("14:20-14:40 {name} dirty from 14:10 too late"))
+
+  form = desk.run_together(each("1a", "1e", "1f"))
+  expect form.contains(squeezed("‹ {name} ›")) and form.contains(squeezed("‹ {title} ›"))
+  expect form.contains("Esccancel")
+}
+
+test "wherever a name is drawn, it has its start and its last four characters" (
+  lengths: (NameLength, NameLength),
+) {
+  (filler, ending) = each(
+    ("abc", "1234"),
+    ("de la ", "te 2"),
+    ("映画", "第二部分"),
+    ("e\u{301}", "e\u{301}".repeat(4)[..]),
+  )
+  name = long_name("Ж", filler, lengths.0, ending)
+  title = long_name("Щ", filler, lengths.1, ending)
+  var week = named_cinema([name], [title])
+  for start in ["15:00", "18:00", "21:00", "00:30"] { week.add_showing(showing(0, start)) }
+  var desk = Desk.new(week)
+  desk.session.resize((each(80, 200), 24))
+  for (keys, names, titles) in [
+    ("", 2, 4),
+    (right.repeat(4)[..], 2, 4),
+    ("2", 0, 1),
+    ("3", 1, 0),
+    ("4", 5, 0),
+  ] {
+    screen = desk.run_together(keys)
+    expect screen.count("Ж") == names and screen.count("Щ") >= titles
+    for drawn in screen.replace("Щ", "Ж").split_text("Ж").list()[1..] {
+      expect drawn.contains(squeezed(ending))
+    }
+  }
 }
 
 test "the help lists the keys, and takes none of them while it's open" {
