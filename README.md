@@ -56,6 +56,7 @@ A change that leaves a film with fewer premieres in the open week is still made,
 - **The weeks on either side are judged with the open week's crews and lobby,** even if their own house rules differ. So a start that's clear in this week, even one from a suggestion or a fill, can put a `C` or an `L` on a showing of a week with fewer crews or a smaller lobby. You only see that flag on opening that week, late on its Wednesday night or early on its Thursday.
 - **A change that's made elsewhere at the very moment of saving can be missed,** and saved over. The file is only checked as it's saved, so you also won't hear of an earlier one until your own next change.
 - **A screen is only followed through the changes that this program records.** One that's renamed here stays the same screen in the weeks on either side, whatever else is renamed, added or deleted. But after a change by an older version, or to a file's names by hand, a screen is the one with the same name, or else one in the same position whose name is new. That can be the wrong one, and then an overlap between the weeks is missed. The record is each screen's `identity` in the week's file, and an older version won't open a file that has it.
+- **Long names that differ only in the middle may look alike** in the grid and in the films and screens tabs, where a name that doesn't fit loses its middle. The crews' rounds and the forms' choices show any name of up to 60 characters whole.
 - **Only the forms refuse a name that's taken.** If a file is edited by hand to have two screens called "Sala 1", they're two screens, and their showings never clash. Of two films with one title, the first gets the premieres.
 - **A damaged week's file also keeps the weeks just before and after it from opening,** since their showings could run into its films. Mend the file, or move it out of the folder.
 
@@ -109,7 +110,7 @@ No week is opened without reading the weeks before and after it. The rules below
 
 ## What's only tested
 
-- The keys, the forms and what's drawn, including reading typed times, the wording and mark for each kind of clash, the strips, the export's warning, and that undo goes back a change at a time. Random typed edits, copies and undos are compared with a plain list of showings and its number owed.
+- The keys, the forms and what's drawn, including reading typed times, the wording and mark for each kind of clash, the strips, long names, the export's warning, and that undo goes back a change at a time. Random typed edits, copies and undos are compared with a plain list of showings and its number owed.
 - That the header, the films tab, a fill and the export's warning show the same number owed. They all get it from the count that's proved. The line about premieres is only tested too.
 - That working on a week leaves the other weeks' files as they were.
 - Which showings a fill adds, which is compared with following its steps by hand in random weeks, and how long it takes.

@@ -2,14 +2,23 @@
 import extra/term_ui as ui
 import extra/tui { Style }
 import ./app { App }
-import ./form { Choice, Field }
+import ./form { Choice, Field, Form }
+import ./names
 import ./styles
+
+const min_width = 64
+const max_width = 80
+const border_width = 4
+const label_width = 27
+
+// The room for a choice beside the longest label that a name has, which is "› Screen ".
+const max_choice_width = max_width - border_width - 9
 
 pub fn show(edit app: App) {
   edit dialog = app.dialog else return
   var is_submitted = false, is_canceled = false
   title = copy dialog.form.title
-  ui.dialog("form", title, width: :fixed(64), () => {
+  ui.dialog("form", title, width: :fixed(width_for(dialog.form)), () => {
     for edit field in dialog.form.fields {
       if field_row(edit field) { is_submitted = true }
     }
@@ -23,6 +32,22 @@ pub fn show(edit app: App) {
   if is_submitted and app.submit() is some(wrong) { ui.focus(wrong.name) }
 }
 
+// It's wide enough for every option, so that it stays still while they're gone through.
+fn width_for(form: Form) -> Size {
+  widest = form.fields.map(field => choice_width(field)).max() else 0
+  (border_width + label_width + widest).clamp(min_width, max_width)
+}
+
+fn choice_width(field: Field) -> Int {
+  :choice(choice) = field.input else return 0
+  min(
+    choice.options.map(option => tui.display_width(option_text(option))).max() else 0,
+    max_choice_width,
+  )
+}
+
+fn option_text(option: Str) -> Text { "‹ {names.whole(option, max_choice_width - 4)} ›" }
+
 // Returns true at Enter.
 fn field_row(edit field: Field) -> Bool {
   name = field.label.name
@@ -30,9 +55,12 @@ fn field_row(edit field: Field) -> Bool {
   ui.row(() => {
     has_focus = ui.has_focus(name)
     marker = if has_focus { "›" } else { " " }
-    ui.label("{marker} {field.label.text}", style: Style { bold: has_focus }, width: :fixed(27))
+
+    // A long choice takes the room after its label.
+    width = min(label_width, max_width - border_width - choice_width(field))
+    ui.label("{marker} {field.label.text}", style: Style { bold: has_focus }, width: :fixed(width))
     is_submitted = match edit field.input {
-      :words(text) => ui.text_input(name, edit text)
+      :words(text) => words_input(name, edit text)
       :value(current, typed) => ui.text_input(name, edit typed, placeholder: current)
       :choice(choice) => choice_input(name, edit choice)
     }
@@ -41,11 +69,18 @@ fn field_row(edit field: Field) -> Bool {
   is_submitted
 }
 
+// An input scrolls while it's typed in, and otherwise would cut off the end of a long name.
+fn words_input(name: Str, edit text: Text) -> Bool {
+  if ui.has_focus(name) { return ui.text_input(name, edit text) }
+  ui.label(names.shortened(text, min_width - border_width - label_width), width: :fill)
+  ui.text_input(name, edit text, width: :fixed(0))
+}
+
 fn choice_input(name: Str, edit choice: Choice) -> Bool {
   var is_submitted = false
   ui.control(name, width: :fill, has_focus => {
-    ui.label(
-      "‹ {choice.options[choice.chosen]} ›",
+    ui.text(
+      option_text(choice.options[choice.chosen]),
       style: Style { reverse: has_focus },
       width: :fit,
     )

@@ -5,6 +5,7 @@ import ./app { App }
 import ./clashes { Cause }
 import ./list_views
 import ./load_view
+import ./names
 import ./plan { Plan }
 import ./styles
 import ./wording
@@ -57,7 +58,7 @@ fn draw_table(edit frame: Frame, app: App) {
   for screen in first_screen..end_screen {
     (row, lineup) = ((screen - first_screen) * rows_per_screen, lineups[screen])
     is_current = screen == place.screen
-    frame.put(0, row, tui.truncate(week.screens[screen].name, name_width), styles.heading)
+    frame.put(0, row, names.shortened(week.screens[screen].name, name_width), styles.heading)
     if lineup.is_empty() {
       frame.put(left + 1, row, "no showings", Style { dim: true, reverse: is_current })
     }
@@ -100,9 +101,10 @@ table clash_mark(cause: Cause) -> Str {
 
 fn draw_cell(plan: Plan, index: Size, width: Size, is_selected: Bool) -> Frame {
   (showing, slot, flags) = (plan.week.showings[index], plan.slots[index], plan.flags(index))
+  version = "{showing.version.code} "
   lines = [
     "{wording.span(slot.start, slot.end)} #{plan.rota[index].crew + 1}",
-    "{showing.version.code} {plan.week.films[showing.film].title}",
+    version + names.shortened(plan.week.films[showing.film].title, width - 2 - version.size),
   ]
 
   color: tui.Color = if flags.clash is not none {
@@ -127,7 +129,10 @@ fn draw_cell(plan: Plan, index: Size, width: Size, is_selected: Bool) -> Frame {
 
 fn details(app: App) {
   index = app.selected_showing() else return ui.label("Press a to add a showing here.")
-  ui.label(wording.headline(app.plan, app.first_date, index), style: styles.heading)
+  ui.with_size(height: :fixed(1), (columns, _) => {
+    ui.label(wording.headline(app.plan, app.first_date, index, columns), style: styles.heading)
+  })
+
   ui.label(wording.timings(app.plan, index))
 
   flags = app.plan.flags(index)

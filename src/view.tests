@@ -878,6 +878,10 @@ test "long names that begin alike can be told apart" {
 
   expect desk.press(each("1e\t", "1f")).contains("Film ‹ {saga} 1 ›")
   expect desk.press(right).contains("Film ‹ {saga} 2 ›")
+
+  _ = desk.press(escape)
+  expect desk.press("2e\t").contains("Title Los Juegos del H…insajo - Parte 1")
+  expect desk.press("{up}0").contains("Hambre: Sinsajo - Parte 10")
 }
 
 type NameLength = Int where 6 <= it <= 90
@@ -933,6 +937,7 @@ test "wherever a name is drawn, it has its start and its last four characters" (
     ("2", 0, 1),
     ("3", 1, 0),
     ("4", 5, 0),
+    ("2e\t", 0, 2),
   ] {
     screen = desk.run_together(keys)
     expect screen.count("Ж") == names and screen.count("Щ") >= titles

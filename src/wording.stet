@@ -1,7 +1,9 @@
 // Says in words what the plan holds for a showing.
+import extra/tui
 import ./calendar { Day, Thursday, Time, clock_text, short_date }
 import ./clashes { Clash }
 import ./fill { Request }
+import ./names
 import ./plan { Plan }
 import ./promises
 import ./suggest { Advice }
@@ -9,13 +11,21 @@ import ./suggest { Advice }
 pub fn span(from: Int, until: Int) -> Text { "{clock_text(from)}-{clock_text(until)}" }
 
 // Such as "Sala 1, Thu 14 00:30 (early Fri 15): Río Bravo, DOB".
-pub fn headline(plan: Plan, first_date: Thursday, index: Size) -> Text {
+pub fn headline(plan: Plan, first_date: Thursday, index: Size, columns: Size) -> Text {
   require index < plan.week.showings.size
 
   showing = plan.week.showings[index]
   film = plan.week.films[showing.film]
   when = day_and_time(first_date, showing.day, showing.start)
-  "{plan.week.screens[showing.screen].name}, {when}: {film.title}, {showing.version.code}"
+  (middle, end) = (", {when}: ", ", {showing.version.code}")
+
+  // Each name has half of the room, and any that the other leaves.
+  room = columns - middle.size - end.size
+  screen = names.shortened(
+    plan.week.screens[showing.screen].name,
+    max(room / 2, room - tui.display_width(film.title)),
+  )
+  "{screen}{middle}{names.shortened(film.title, room - tui.display_width(screen))}{end}"
 }
 
 fn day_and_time(first_date: Thursday, day: Day, start: Time) -> Text {
