@@ -329,6 +329,31 @@ test "the export warns of flags when nothing is owed, and not of a finished week
   })
 }
 
+// A terminal sends Alt and a letter as Esc and that letter.
+const escape = "\x1b"
+
+test "Alt-D in a showing's form doesn't delete it, and Esc alone cancels" with scenarios {
+  with_saved_week(cenote([showing(0, "12:00")]), () => {
+    program = open()
+    press(program, "e", "Edit the showing")
+    program.type_text("{escape}d")
+    expect scenarios.consistently(1s, () => screen(program).contains("Edit the showing"))
+    program.type_text(escape)
+    expect becomes_true(1s, () => not screen(program).contains("Edit the showing"))
+    quit(program)
+    expect read_file(week_file) == cenote_at("12:00")
+  })
+}
+
+test "Alt-F in a film's form keeps the typing, and fills nothing" with scenarios {
+  with_saved_week(cenote([showing(0, "12:00")]), () => {
+    program = open()
+    press(program, "2e 2{escape}f\r", "Cenote 2")
+    quit(program)
+    expect read_file(week_file) == cenote_at("12:00").replace("Cenote", "Cenote 2")
+  })
+}
+
 test "a second copy is kept out until the first has gone" with scenarios {
   with_saved_week(cinema(), () => {
     first = open()
