@@ -354,6 +354,24 @@ test "Alt-F in a film's form keeps the typing, and fills nothing" with scenarios
   })
 }
 
+test "in any form, Alt with any letter leaves it open and the week as it was" with scenarios {
+  with_saved_week(cenote([showing(0, "12:00")]), () => {
+    program = open()
+    press(program, each("a", "e", "e\t", "f", "c", "h", "2a", "2e", "3a", "3e"), "Esc cancel")
+    for letter in "abcdefghijklmnopqrstuvwxyzñABCDEFGHIJKLMNOPQRSTUVWXYZÑ".chars {
+      program.type_text("{escape}{letter}")
+      _ = tasks.sleep(save_interval * 2)
+      expect screen(program).contains("Esc cancel")
+    }
+
+    // An impatient Esc, pressed twice, isn't Alt.
+    program.type_text(escape.repeat(each(1, 2)))
+    expect becomes_true(1s, () => not screen(program).contains("Esc cancel"))
+    quit(program)
+    expect read_file(week_file) == cenote_at("12:00")
+  })
+}
+
 test "a second copy is kept out until the first has gone" with scenarios {
   with_saved_week(cinema(), () => {
     first = open()
