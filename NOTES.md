@@ -44,6 +44,7 @@
 - A film or a screen can't be deleted while it has showings, and two can't have the same name.
 - In a name that's entered, each run of spaces, tabs or control characters becomes one space.
 - At 80 by 24 or more, a shortened name keeps its start and at least its last four characters. A name that's being typed scrolls sideways instead.
+- Alt with a letter edits a form's text or does nothing, and outside a form it does nothing. A key that comes within 50 ms of Esc is read as Alt with that key, since a terminal sends them alike.
 - Lengths are at most a day, and counts at most 99,999.
 - A week with no file starts with the house rules, screens and films of the latest earlier week, and no promises or showings. It gets a file at its first change.
 - A week is checked against the saved weeks just before and after it. Those of their showings that come within a day of it keep their own lengths, and share the open week's crews and lobby. Only the open week's showings are drawn, flagged, edited or exported, and only they and the premieres are counted.

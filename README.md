@@ -25,7 +25,7 @@ For your own cinema, name a new folder, as in `tmp/main tmp/mi-cine`. A week run
 | `x` | Export `cartelera-DATE.txt`, in Spanish for the public, and `cartelera-DATE.csv` |
 | `u`, `?`, `q` | Undo, help, quit |
 
-In a form, a dim value stays unless you type another, and a letter jumps to the choice that begins with it.
+In a form, a dim value stays unless you type another, and a letter jumps to the choice that begins with it. Alt-B and Alt-F move by a word, Alt-D deletes one, and Esc cancels.
 
 To have the program find the times, press `f` and choose the film, version, screen, days and hours. It adds what's owed, or as many as fit, evening out the days and taking the earliest workable starts. One `u` takes back the whole fill. With 16 screens, 4 crews and 450 showings it takes under two seconds, and it's slower in a larger cinema that's very short of crews.
 
