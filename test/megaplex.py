@@ -107,6 +107,16 @@ week["films"] = [dict(film, promise=dict(dubbed=7 * 7 + 3)) for film in week["fi
 saved = run(week, "2xf\rq", around=premieres)
 assert len(saved["showings"]) == len(week["showings"]) + 1
 
+# Its screens are still last week's after one is deleted and another renamed, so the renamed one's
+# first showing is moved clear of a film that ends at 11:45.
+week = make_week(crews=SCREENS)
+week["showings"] = [each for each in week["showings"] if each["screen"] > 1]
+week["showings"].append(dict(week["showings"][0], screen=1, start=660))
+marathon = dict(week, films=[dict(film, minutes=660) for film in week["films"]],
+                showings=[dict(week["showings"][-1], day=6, start=1470)])
+saved = run(week, "3de IMAX\r1sq", around=marathon)
+assert saved["screens"][0]["name"] == "Sala 1 IMAX" and saved["showings"][-1]["start"] == 720
+
 # At 16 screens, 4 crews and 450 showings, it takes under two seconds. This is the slowest such week
 # that was found: half the screens empty at once, so most starts fail only after a long search.
 week = dict(
