@@ -2,8 +2,8 @@
 import ./calendar { Day, Time }
 import ./clashes { stay_apart }
 import ./crews { Cleaning }
-import ./lobby { headcount }
 import ./identity
+import ./lobby { headcount }
 import ./neighbors { Side }
 import ./plan { Plan }
 import ./promises

@@ -67,6 +67,16 @@ pub fn same_screens(ours: [Screen], theirs: [Screen], side: Side) -> List<Size> 
     }
   }
 
+  // Between two older files, a screen always goes by its name.
+  claim if ours.all(screen => screen.identity is none)
+      and theirs.all(screen => screen.identity is none) {
+    every at in 0..theirs.size {
+      if ours.any(screen => screen.name == theirs[at].name) {
+        result[at] < ours.size and ours[result[at]].name == theirs[at].name
+      }
+    }
+  }
+
   known = known_screens(ours, theirs, side)
   List.filled_by(theirs.size, at => known[at] else likely_screen(ours, theirs, known, at))
 }
