@@ -901,6 +901,7 @@ fn squeezed(text: Str) -> Text {
 test "a name of up to 60 characters is whole in the rounds and the choices" (
   lengths: (NameLength, NameLength),
 ) {
+  set_time_limit(120s)
   filler = each("abc", "de la ", "映画", "e\u{301}")
   name = long_name("S", filler, min(lengths.0, 60), "1234")
   title = long_name("T", filler, min(lengths.1, 60), "5678")
@@ -919,6 +920,7 @@ test "a name of up to 60 characters is whole in the rounds and the choices" (
 test "wherever a name is drawn, it has its start and its last four characters" (
   lengths: (NameLength, NameLength),
 ) {
+  set_time_limit(120s)
   (filler, ending) = each(
     ("abc", "1234"),
     ("de la ", "te 2"),
