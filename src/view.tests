@@ -184,15 +184,15 @@ type ScreenEdit = add(name: Few) | rename(screen: Few, name: Few) | delete(scree
 // Opens one of several weeks in a row, as the program would, changes its screens and saves it. No
 // screen's seats are changed, so they tell which one it really is.
 fn edit_screens(edit files: List<Week?>, number: Size, change: ScreenEdit, new_seats: Int) {
-  latest = files[..number + 1].filter_map(file => file).last() else panic("the first has a file")
-  var desk = Desk.new(copy latest, Neighbors {
+  opened = files[number] else panic("the week is there")
+  var desk = Desk.new(copy opened, Neighbors {
     before: if number > 0 and files[number - 1] is some(week) { week } else { Week.new() },
     after: if files.get(number + 1) is some(some(week)) { week } else { Week.new() },
   })
 
   _ = desk.press(match change {
     :add(name) => "3a{clear_field}Sala {name + 1}\t{new_seats}\r"
-    :rename(_, _) if latest.screens.is_empty() => ""
+    :rename(_, _) if opened.screens.is_empty() => ""
     :rename(screen, name) => "3{down.repeat(screen)}e{clear_field}Sala {name + 1}\r"
     :delete(screen) => "3{down.repeat(screen)}d"
   })
@@ -228,39 +228,52 @@ fn with_screens(numbers: [Few]) -> Week {
   week
 }
 
-test "a screen stays the same screen, whatever is done to the screens in any week" (
-  edits: [(Few, ScreenEdit); 8],
-) {
-  // These files are older than the edits, and the last two weeks have none.
+// Two screens that were entered separately are taken for one once they've had the same name. Those
+// `namesakes` are kept as the earlier week's number and the two screens' seats.
+fn expect_true_matches(files: [Week?], edit namesakes: List<(Size, Int, Int)>) {
+  for first in 0..files.size - 1 {
+    (some(earlier), some(later)) = (files[first], files[first + 1]) else continue
+    pairs = shared_screens(earlier, later)
+    kept = earlier.screens.filter(one => later.screens.any(other => other.seats == one.seats))
+    for one in earlier.screens {
+      for other in later.screens {
+        if one.name == other.name {
+          expect pairs.any(each => each.0 == one.seats or each.1 == other.seats)
+        }
+
+        is_shared = pairs.has((one.seats, other.seats))
+        key = (first, one.seats, other.seats)
+        if is_shared and (one.name == other.name or kept.is_empty()) { namesakes.push(key) }
+        expect is_shared == (one.seats == other.seats or namesakes.has(key))
+      }
+    }
+  }
+}
+
+// Each edit is in one of four weeks in a row. The first two have older files, and the others none.
+fn expect_screens_followed(edits: [(Few, ScreenEdit)]) {
   second = each(with_screens([1, 2, 3]), with_screens([3, 2]))
   var files: List<Week?> = [with_screens([1, 2, 3]), second, none, none]
   var namesakes = List<(Size, Int, Int)>()
   for step, (number, change) in edits {
-    edit_screens(edit files, number, change, 10 + step)
-    for first in 0..3 {
-      (some(earlier), some(later)) = (files[first], files[first + 1]) else continue
-      pairs = shared_screens(earlier, later)
-      kept = earlier.screens.filter(one => later.screens.any(other => other.seats == one.seats))
-      expect kept.all(screen => pairs.has((screen.seats, screen.seats)))
-
-      // Two that were entered separately are taken for one once they've had the same name.
-      for one in earlier.screens {
-        for other in later.screens {
-          pair = (one.seats, other.seats)
-          if one.name == other.name {
-            expect pairs.any(each => each.0 == one.seats or each.1 == other.seats)
-          }
-
-          if pairs.has(pair) and (one.name == other.name or kept.is_empty()) {
-            namesakes.push((first, one.seats, other.seats))
-          }
-
-          expect pairs.has(pair)
-            == (one.seats == other.seats or namesakes.has((first, one.seats, other.seats)))
-        }
-      }
+    if files[number] is none {
+      files[number] = files[..number].filter_map(file => file).last()?.carried_over()
+      expect_true_matches(files, edit namesakes)
     }
+
+    edit_screens(edit files, number, change, 10 + step)
+    expect_true_matches(files, edit namesakes)
   }
+}
+
+test "a screen stays the same screen, whatever is done to the screens in any week" (
+  edits: [(Few, ScreenEdit); 8],
+) {
+  expect_screens_followed(edits)
+}
+
+test "so does one that's renamed in a week with no file, whose next week had entered it afresh" {
+  expect_screens_followed([(3, :delete(1)), (3, :add(1)), (2, :rename(1, 0))])
 }
 
 test "a fill that's clear in its own week can flag the next, if that has fewer crews or less room" {
