@@ -1,8 +1,5 @@
 # Notes
 
-## Open questions
-- **Should retitling a film warn that its premieres no longer match the next week's title?** For now it doesn't. The warning is for a film that's left with fewer premieres in the open week, and a new title, like a new promise or version, leaves it with as many. The next week's count can fall all the same.
-
 ## Rules that must always hold
 1. A suggested start always leaves time for the previous film to end and for a free crew to clean, and leaves the same for the film that follows, even if that film is in another week.
 2. Taking a suggestion never makes a clash or a crowd somewhere else, and no nearer start would have done.
@@ -18,7 +15,7 @@
 12. Working on one week never changes another week's file.
 13. A week that was saved elsewhere isn't saved over.
 14. A suggestion or a fill leaves time for the previous film on that screen to end, whatever the screen is called now.
-15. No change costs a premiere without saying so.
+15. Any change but an undo that leaves a film with fewer premieres in the open week says so. A new title, promise or version leaves it with as many, and gets no warning.
 
 ## Other rules
 - A business day runs from 06:00 to 05:59. A time from 00:00 to 05:59 that's entered for Friday means Friday night. The exported page marks it with `*`, and the CSV gives both dates.

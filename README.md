@@ -54,6 +54,7 @@ A change that leaves a film with fewer premieres in the open week is still made,
 
 - **Clock changes aren't allowed for.** Every day has 24 hours. In a border city such as Tijuana, a film that plays through 02:00 on the night that the clocks go forward ends an hour later than the grid says, so a start that the program finds for later that night may be too early.
 - **The weeks on either side are judged with the open week's crews and lobby,** even if their own house rules differ. So a start that's clear in this week, even one from a suggestion or a fill, can put a `C` or an `L` on a showing of a week with fewer crews or a smaller lobby. You only see that flag on opening that week, late on its Wednesday night or early on its Thursday.
+- **Changing a film's title or promise, or a premiere's version, gives no warning,** though the next week's count can fall. The open week still has as many premieres, so look at the next week's films tab after such a change.
 - **A change that's made elsewhere at the very moment of saving can be missed,** and saved over. The file is only checked as it's saved, so you also won't hear of an earlier one until your own next change.
 - **A screen is only followed through the changes that this program records.** One that's renamed here stays the same screen in the weeks on either side, whatever else is renamed, added or deleted. But after a change by an older version, or to a file's names by hand, a screen is the one with the same name, or else one in the same position whose name is new. That can be the wrong one, and then an overlap between the weeks is missed. The record is each screen's `identity` in the week's file, and an older version won't open a file that has it.
 - **Long names that differ only in the middle may look alike** in the grid and in the films and screens tabs, where a name that doesn't fit loses its middle. The crews' rounds and the forms' choices show any name of up to 60 characters whole.
