@@ -9,6 +9,7 @@ import ./helpers {
   Draft, LateShow, at, booked_late, cenote, cinema, cinema_with, drafted, marathon, opening_week,
   premieres_by_hand, showing, wednesday, week_before, with_marathon,
 }
+import ./keystrokes { alt, clear_field, control_c, down, escape, fill_keys, up }
 import ./plan { Plan }
 import ./suggest
 import ./week { Film, House, Promise, Showing }
@@ -88,7 +89,7 @@ test "a change is kept however the program is stopped" with scenarios {
     press(program, "a\r", "11:00-13:00")
     match each("Ctrl-C", "hangup", "kill") {
       "Ctrl-C" => {
-        program.type_text("\x03")
+        program.type_text(control_c)
         expect program.wait_for_exit(2s) == 130
       }
       "hangup" => program.signal(:hup)
@@ -132,7 +133,7 @@ test "a fill waits for the week before, and is saved and exported" with scenario
   with_saved_week(cenote(), () => {
     write_file("cine/2027-01-07.json", folder.as_saved(earlier))
     program = open()
-    press(program, "f\t\t\t\t\tf\t1100\t1200\r", "Added 2; 8 still owed")
+    press(program, fill_keys(last_day: "f", hours: ("1100", "1200")), "Added 2; 8 still owed")
     press(program, "x", "Exported")
     quit(program)
     expect read_file(week_file)
@@ -143,17 +144,12 @@ test "a fill waits for the week before, and is saved and exported" with scenario
 
 const earlier_file = "cine/2027-01-07.json"
 
-const down = "\x1b[B"
-const up = "\x1b[A"
-const clear_field = "\x15"
-const fill_all = "f\t\t\t\t\t\t\t\ta\r"
-
 test "a renamed screen waits for last week's film, though another screen is deleted"
     with scenarios {
   earlier = folder.as_saved(with_marathon([marathon(2)]))
   scenarios.run(main, autostart: false, files: [(earlier_file, earlier)], () => {
     program = open()
-    press(program, "3d{down}e IMAX\r1{fill_all}", "Sala 3 IMAX, Thu 14 12:05")
+    press(program, "3d{down}e IMAX\r1{fill_keys(amount: "a")}", "Sala 3 IMAX, Thu 14 12:05")
     press(program, "ua1330\ra1200\r", "Nearest workable start: 15:50")
     quit(program)
 
@@ -171,7 +167,7 @@ test "a renamed screen waits for last week's film, and not the one that has its 
   scenarios.run(main, autostart: false, files: [(earlier_file, earlier)], () => {
     program = open()
     press(program, "3e{clear_field}VIP\r{down}e{clear_field}Sala 1\r", "VIP")
-    press(program, "1{fill_all}", "Sala 1, Thu 14 11:00")
+    press(program, "1{fill_keys(amount: "a")}", "Sala 1, Thu 14 11:00")
     press(program, "u{up}a1330\ra1200\r", "VIP, Thu 14 12:00")
     press(program, "", "Nearest workable start: 15:50")
   })
@@ -221,7 +217,7 @@ test "a week with no file counts its premieres, for as long as the title is the 
   earlier = folder.as_saved(week_before([wednesday(0, "00:05")]))
   scenarios.run(main, autostart: false, files: [(earlier_file, earlier)], () => {
     program = open()
-    press(program, "2\x1b[Be\t\t10\r", " 1/10")
+    press(program, "2{down}e\t\t10\r", " 1/10")
     press(program, "1", " 9 owed")
     press(program, "2e 2\r", " 0/10")
     expect screen(program).contains("Cenote 2") and not screen(program).contains("Includes")
@@ -322,21 +318,18 @@ test "x exports the listings, and warns if the week isn't finished" with scenari
 test "the export warns of flags when nothing is owed, and not of a finished week" with scenarios {
   with_saved_week(cinema_with([showing(0, "12:00"), showing(0, "13:00")]), () => {
     program = open()
-    press(program, "2e\t\t\t0\r\x1b[Be\t\t\t\t0\r1x", "Careful: 2 flagged, 0 owed.")
+    press(program, "2e\t\t\t0\r{down}e\t\t\t\t0\r1x", "Careful: 2 flagged, 0 owed.")
     press(program, "ns", "0 flagged")
     press(program, "x", "Exported")
     expect not screen(program).contains("Careful")
   })
 }
 
-// A terminal sends Alt and a letter as Esc and that letter.
-const escape = "\x1b"
-
 test "Alt-D in a showing's form doesn't delete it, and Esc alone cancels" with scenarios {
   with_saved_week(cenote([showing(0, "12:00")]), () => {
     program = open()
     press(program, "e", "Edit the showing")
-    program.type_text("{escape}d")
+    program.type_text(alt('d'))
     expect scenarios.consistently(1s, () => screen(program).contains("Edit the showing"))
     program.type_text(escape)
     expect becomes_true(1s, () => not screen(program).contains("Edit the showing"))
@@ -348,7 +341,7 @@ test "Alt-D in a showing's form doesn't delete it, and Esc alone cancels" with s
 test "Alt-F in a film's form keeps the typing, and fills nothing" with scenarios {
   with_saved_week(cenote([showing(0, "12:00")]), () => {
     program = open()
-    press(program, "2e 2{escape}f\r", "Cenote 2")
+    press(program, "2e 2{alt('f')}\r", "Cenote 2")
     quit(program)
     expect read_file(week_file) == cenote_at("12:00").replace("Cenote", "Cenote 2")
   })
@@ -359,7 +352,7 @@ test "in any form, Alt with any letter leaves it open and the week as it was" wi
     program = open()
     press(program, each("a", "e", "e\t", "f", "c", "h", "2a", "2e", "3a", "3e"), "Esc cancel")
     for letter in "abcdefghijklmnopqrstuvwxyzñABCDEFGHIJKLMNOPQRSTUVWXYZÑ".chars {
-      program.type_text("{escape}{letter}")
+      program.type_text(alt(letter))
       _ = tasks.sleep(save_interval * 2)
       expect screen(program).contains("Esc cancel")
     }

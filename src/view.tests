@@ -8,19 +8,13 @@ import ./helpers {
   Booking, Draft, LateShow, at, booked, booked_late, cenote, cinema, cinema_with, drafted,
   first_date, premieres_by_hand, opening_week, showing, wednesday, week_before, with_marathon,
 }
+import ./keystrokes { clear_field, down, escape, fill_keys, left, pasted, right, up }
 import ./listings
 import ./neighbors { Neighbors }
 import ./plan { Plan }
 import ./suggest
 import ./wording
 import ./week { Film, House, Promise, Screen, Showing, Version, Week }
-
-const up = "\x1b[A"
-const down = "\x1b[B"
-const right = "\x1b[C"
-const left = "\x1b[D"
-const escape = "\x1b"
-const clear_field = "\x15"
 
 type Desk { app: App, session: ui.Session }
 
@@ -81,15 +75,10 @@ test "a film is entered with its length and its promises" {
   expect desk.press("d").contains("No films yet")
 }
 
-// A terminal doesn't let pasted text hold the mark that ends a paste.
-fn Desk.paste(edit self, text: Str) {
-  _ = @press("\x1b[200~{text.replace("\x1b[201~", " ")}\x1b[201~")
-}
-
 test "a title that's pasted with a tab in it is listed with a space" {
   var desk = Desk.new(cinema_with([showing(0, "12:00")]))
   _ = desk.press("2e{clear_field}")
-  desk.paste("Roma\t(reestreno)")
+  _ = desk.press(pasted("Roma\t(reestreno)"))
   _ = desk.press("\r")
   expect listings.as_page(desk.app.plan.week, first_date).contains("Roma (reestreno)  DOB")
 }
@@ -97,7 +86,7 @@ test "a title that's pasted with a tab in it is listed with a space" {
 test "whatever is pasted into a name, the listings can print it" (middle: Text) {
   var desk = Desk.new(cinema_with([showing(0, "12:00")]))
   _ = desk.press(each("2e", "3e"))
-  desk.paste("{middle}Z")
+  _ = desk.press(pasted("{middle}Z"))
   _ = desk.press("\r")
   plan = desk.app.plan
   page = listings.as_page(plan.week, first_date)
@@ -591,18 +580,6 @@ test "a fill's days or hours are refused if they end before they begin" {
   var desk = Desk.new(cenote())
   expect desk.press("f{keys}\r").contains(message)
   expect desk.session.focused_name() == field and desk.app.plan.week == cenote()
-}
-
-// Each field of a fill's form, with the keys to type in it.
-fn fill_keys(
-  version: Str = "",
-  percent_full: Str = "",
-  first_day: Str = "",
-  last_day: Str = "",
-  hours: (Str, Str) = ("", ""),
-  amount: Str = "",
-) -> Text {
-  "f\t{version}\t\t{percent_full}\t{first_day}\t{last_day}\t{hours.0}\t{hours.1}\t{amount}\r"
 }
 
 test "a fill evens out the days, counting that version's showings on every screen" {
