@@ -1,4 +1,4 @@
-// A small cinema for the other tests to start from.
+// The cinemas that the other tests start from, both fixed and generated.
 import time { Date }
 import ./calendar { Day, Thursday, Time }
 import ./week { Film, Promise, Screen, Showing, Version, Week }
@@ -6,23 +6,6 @@ import ./week { Film, Promise, Screen, Showing, Version, Week }
 pub const first_date: Thursday = Date { year: 2027, month: 1, day: 14 }
 
 pub fn at(text: Str) -> Time { calendar.parse_time(text) else panic("that's a time") }
-
-// With their trailers, the films take two hours and an hour and three quarters.
-pub fn cinema() -> Week {
-  var built = Week.new()
-  for number in 1..=3 {
-    built.add_screen(Screen { name: "Sala {number}", seats: 200, cleaning_minutes: 20 })
-  }
-
-  built.add_film(Film {
-    title: "Río Bravo",
-    minutes: 105,
-    promise: Promise { dubbed: 2, subtitled: 1 },
-  })
-
-  built.add_film(Film { title: "La Niña", minutes: 90, promise: Promise { spanish: 1 } })
-  built
-}
 
 // A showing for 100 people.
 pub fn showing(
@@ -35,41 +18,54 @@ pub fn showing(
   Showing { film, version, screen, day, start: at(start), percent_full: 50 }
 }
 
-pub fn cinema_with(showings: [Showing]) -> Week {
-  var built = cinema()
-  for each in showings {
-    built.add_showing(each) catch _ { panic("two start together") }
-  }
+pub fn screens_named(names: [Str]) -> List<Screen> {
+  names.map(name => Screen { name, seats: 200, cleaning_minutes: 20 })
+}
 
+// With its trailers, it takes two hours.
+pub fn film_titled(title: Str, promise: Promise = Promise {}) -> Film {
+  Film { title, minutes: 105, promise }
+}
+
+pub fn cinema_of(screens: [Screen], films: [Film] = []) -> Week {
+  var built = Week.new()
+  for screen in screens { built.add_screen(screen) }
+  for film in films { built.add_film(film) }
   built
 }
 
+pub fn with_showings(take week: Week, showings: [Showing]) -> Week {
+  for each in showings {
+    week.add_showing(each) catch _ { panic("two start together") }
+  }
+
+  week
+}
+
+// Two crews and three screens. With its trailers, La Niña takes an hour and three quarters.
+pub fn cinema() -> Week {
+  cinema_of(screens_named(["Sala 1", "Sala 2", "Sala 3"]), [
+    film_titled("Río Bravo", Promise { dubbed: 2, subtitled: 1 }),
+    Film { title: "La Niña", minutes: 90, promise: Promise { spanish: 1 } },
+  ])
+}
+
+pub fn cinema_with(showings: [Showing]) -> Week { with_showings(cinema(), showings) }
+
 // One crew, two screens and one film, with these showings.
 pub fn cenote(showings: [Showing] = [], dubbed: week.Count = 10) -> Week {
-  var built = Week.new()
+  film = film_titled("Cenote", Promise { dubbed, subtitled: 4 })
+  var built = cinema_of(screens_named(["Sala 1", "Sala 2"]), [film])
   built.house.crews = 1
-  for number in 1..=2 {
-    built.add_screen(Screen { name: "Sala {number}", seats: 200, cleaning_minutes: 20 })
-  }
-
-  built.add_film(Film { title: "Cenote", minutes: 105, promise: Promise { dubbed, subtitled: 4 } })
-  for each in showings {
-    built.add_showing(each) catch _ { panic("two start together") }
-  }
-
-  built
+  with_showings(built, showings)
 }
 
 // One crew and three screens, with these showings of Cenote, and of Maratón, which is film 1.
 pub fn with_marathon(showings: [Showing] = []) -> Week {
   var built = cenote()
-  built.add_screen(Screen { name: "Sala 3", seats: 200, cleaning_minutes: 20 })
+  built.add_screen(Screen { ..built.screens[0], name: "Sala 3" })
   built.add_film(Film { title: "Maratón", minutes: 660 })
-  for each in showings {
-    built.add_showing(each) catch _ { panic("two start together") }
-  }
-
-  built
+  with_showings(built, showings)
 }
 
 // It ends at 11:45 on the next week's Thursday, and its screen is clean at 12:05.
@@ -78,7 +74,7 @@ pub fn marathon(screen: Size) -> Showing { showing(screen, "00:30", day: 6, film
 // The week that Cenote opens in, with no showings. Marea is listed after it.
 pub fn opening_week(dubbed: week.Count = 10, marea: Promise = Promise {}) -> Week {
   var built = cenote(dubbed: dubbed)
-  built.add_film(Film { title: "Marea", minutes: 105, promise: marea })
+  built.add_film(film_titled("Marea", marea))
   built
 }
 
@@ -86,12 +82,8 @@ pub fn opening_week(dubbed: week.Count = 10, marea: Promise = Promise {}) -> Wee
 pub fn week_before(showings: [Showing]) -> Week {
   var built = cenote().carried_over()
   built.add_film(copy built.films[0])
-  built.change_film(0, Film { title: "Marea", minutes: 105 })
-  for each in showings {
-    built.add_showing(each) catch _ { panic("two start together") }
-  }
-
-  built
+  built.change_film(0, film_titled("Marea"))
+  with_showings(built, showings)
 }
 
 // A showing of Cenote on that week's Wednesday.

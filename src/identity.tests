@@ -1,11 +1,9 @@
 import json
-import ./helpers { cinema }
+import ./helpers { cinema, cinema_of, screens_named }
 
-fn named(names: [Str]) -> List<Screen> {
-  names.map(name => Screen { name, seats: 100, cleaning_minutes: 10 })
+fn matched(ours: [Str]) -> List<Size> {
+  same_screens(screens_named(ours), screens_named(["A", "B", "C"]), -1)
 }
-
-fn matched(ours: [Str]) -> List<Size> { same_screens(named(ours), named(["A", "B", "C"]), -1) }
 
 test "a screen is known by its name, or by its position if it has been renamed" {
   expect matched(["A", "B", "C", "D"]) == [0, 1, 2]
@@ -22,12 +20,6 @@ fn rename(edit week: Week, index: Size, name: Str, neighbors: Neighbors = Neighb
   change_screen(edit week, neighbors, index, Screen { ..week.screens[index], name })
 }
 
-fn week_of(names: [Str]) -> Week {
-  var built = Week.new()
-  for screen in named(names) { built.add_screen(screen) }
-  built
-}
-
 // Sala 1 is deleted, and the other two are numbered afresh.
 fn renumbered() -> Week {
   var week = cinema()
@@ -40,13 +32,13 @@ test "a screen that's added isn't taken for one that was deleted, unless it has 
   (name, position) = each(("Terraza", 5), ("Sala 3", 2))
   var week = cinema()
   remove_screen(edit week, Neighbors { before: cinema() }, 2)
-  add_screen(edit week, Neighbors { before: cinema() }, named([name])[0])
+  add_screen(edit week, Neighbors { before: cinema() }, screens_named([name])[0])
   expect same_screens(week.screens, cinema().screens, -1) == [0, 1, position]
 }
 
 test "a screen that an older file had renamed is still matched after other changes" {
-  neighbors = Neighbors { before: week_of(["A", "B", "C"]) }
-  var week = week_of(["A", "B", "Macro"])
+  neighbors = Neighbors { before: cinema_of(screens_named(["A", "B", "C"])) }
+  var week = cinema_of(screens_named(["A", "B", "Macro"]))
   remove_screen(edit week, neighbors, 0)
   rename(edit week, 1, "IMAX", neighbors)
   expect same_screens(week.screens, neighbors.before.screens, -1) == [2, 0, 1]
@@ -54,7 +46,7 @@ test "a screen that an older file had renamed is still matched after other chang
 
 test "a week that's written by hand with the new names is matched by them" {
   expect same_screens(renumbered().screens, cinema().screens, -1) == [2, 0, 1]
-  expect same_screens(renumbered().screens, named(["Sala 1", "Sala 2"]), 1) == [0, 1]
+  expect same_screens(renumbered().screens, screens_named(["Sala 1", "Sala 2"]), 1) == [0, 1]
 }
 
 test "a list of screens that's edited by hand goes by its names" {
@@ -73,7 +65,7 @@ test "a list of screens that's edited by hand goes by its names" {
 test "a change of seats keeps a screen's record, and adds none" {
   var week = each(cinema(), renumbered())
   expected = Screen { ..week.screens[0], seats: 100, cleaning_minutes: 10 }
-  change_screen(edit week, Neighbors {}, 0, named(["Sala 1"])[0])
+  change_screen(edit week, Neighbors {}, 0, Screen { ..expected, identity: none })
   expect week.screens[0] == expected
 }
 

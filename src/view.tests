@@ -5,8 +5,9 @@ import unicode
 import ./calendar { Day, Time }
 import ./folder
 import ./helpers {
-  Booking, Draft, LateShow, at, booked, booked_late, cenote, cinema, cinema_with, drafted,
-  first_date, premieres_by_hand, opening_week, showing, wednesday, week_before, with_marathon,
+  Booking, Draft, LateShow, at, booked, booked_late, cenote, cinema, cinema_of, cinema_with,
+  drafted, film_titled, screens_named, with_showings, first_date, premieres_by_hand, opening_week,
+  showing, wednesday, week_before, with_marathon,
 }
 import ./keystrokes { clear_field, down, escape, fill_keys, left, pasted, right, up }
 import ./listings
@@ -207,14 +208,10 @@ fn shared_screens(earlier: Week, later: Week) -> List<(Int, Int)> {
   pairs
 }
 
-fn with_screens(numbers: [Few]) -> Week {
-  var week = Week.new()
-  week.add_film(Film { title: "Cenote", minutes: 105 })
-  for number in numbers {
-    week.add_screen(Screen { name: "Sala {number}", seats: number, cleaning_minutes: 20 })
-  }
-
-  week
+// Each screen has as many seats as its number.
+fn numbered(numbers: [Int]) -> Week {
+  screens = numbers.map(seats => Screen { name: "Sala {seats}", seats, cleaning_minutes: 20 })
+  cinema_of(screens, [film_titled("Cenote")])
 }
 
 // Two screens that were entered separately are taken for one once they've had the same name. Those
@@ -241,8 +238,8 @@ fn expect_true_matches(files: [Week?], edit namesakes: List<(Size, Int, Int)>) {
 
 // Each edit is in one of four weeks in a row. The first two have older files, and the others none.
 fn expect_screens_followed(edits: [(Few, ScreenEdit)]) {
-  second = each(with_screens([1, 2, 3]), with_screens([3, 2]))
-  var files: List<Week?> = [with_screens([1, 2, 3]), second, none, none]
+  second = each(numbered([1, 2, 3]), numbered([3, 2]))
+  var files: List<Week?> = [numbered([1, 2, 3]), second, none, none]
   var namesakes = List<(Size, Int, Int)>()
   for step, (number, change) in edits {
     if files[number] is none {
@@ -837,20 +834,14 @@ test "any change but an undo says just how many premieres it costs" (
   }
 }
 
-// Each film is on the screen in the same position, an hour after the one before.
+// One crew, and a showing of each film on the screen in the same position, hourly from 12:00.
 fn named_cinema(screens: [Str], films: [Str]) -> Week {
-  var week = Week.new()
+  var week = cinema_of(screens_named(screens), films.map(title => film_titled(title)))
   week.house.crews = 1
-  for name in screens {
-    week.add_screen(Screen { name, seats: 200, cleaning_minutes: 20 })
-  }
-
-  for number, title in films {
-    week.add_film(Film { title, minutes: 105 })
-    week.add_showing(showing(number, "{12 + number}:00", film: number))
-  }
-
-  week
+  with_showings(
+    week,
+    List.filled_by(films.size, film => showing(film, "{12 + film}:00", film: film)),
+  )
 }
 
 test "long names that begin alike can be told apart" {
