@@ -18,6 +18,11 @@ pub fn showing(
   Showing { film, version, screen, day, start: at(start), percent_full: 50 }
 }
 
+// A showing on the week's last business day.
+pub fn wednesday(screen: Size, start: Str, version: Version = :dubbed, film: Size = 0) -> Showing {
+  showing(screen, start, 6, film, version)
+}
+
 pub fn screens_named(names: [Str]) -> List<Screen> {
   names.map(name => Screen { name, seats: 200, cleaning_minutes: 20 })
 }
@@ -52,7 +57,7 @@ pub fn cinema() -> Week {
 
 pub fn cinema_with(showings: [Showing]) -> Week { with_showings(cinema(), showings) }
 
-// One crew, two screens and one film, with these showings.
+// One crew and two screens, with these showings. Cenote is film 0, here and in the weeks below.
 pub fn cenote(showings: [Showing] = [], dubbed: week.Count = 10) -> Week {
   film = film_titled("Cenote", Promise { dubbed, subtitled: 4 })
   var built = cinema_of(screens_named(["Sala 1", "Sala 2"]), [film])
@@ -69,26 +74,27 @@ pub fn with_marathon(showings: [Showing] = []) -> Week {
 }
 
 // It ends at 11:45 on the next week's Thursday, and its screen is clean at 12:05.
-pub fn marathon(screen: Size) -> Showing { showing(screen, "00:30", day: 6, film: 1) }
+pub fn marathon(screen: Size) -> Showing { wednesday(screen, "00:30", film: 1) }
 
-// The week that Cenote opens in, with no showings. Marea is listed after it.
+// The week that Cenote opens in, with no showings. Marea is film 1.
 pub fn opening_week(dubbed: week.Count = 10, marea: Promise = Promise {}) -> Week {
   var built = cenote(dubbed: dubbed)
   built.add_film(film_titled("Marea", marea))
   built
 }
 
-// The week before that, which lists Marea first and has no promises.
+// The week before that, which has the same films and no promises.
 pub fn week_before(showings: [Showing]) -> Week {
-  var built = cenote().carried_over()
-  built.add_film(copy built.films[0])
-  built.change_film(0, film_titled("Marea"))
-  with_showings(built, showings)
+  with_showings(opening_week().carried_over(), showings)
 }
 
-// A showing of Cenote on that week's Wednesday.
-pub fn wednesday(screen: Size, start: Str, version: Version = :dubbed) -> Showing {
-  showing(screen, start, day: 6, film: 1, version: version)
+// The same week with its films in the opposite order. Given as the week before, it shows that a
+// premiere goes by its film's title, and not by its position.
+pub fn films_reversed(week: Week) -> Week {
+  var built = cinema_of(week.screens, week.films.reversed())
+  built.house = week.house
+  last = week.films.size - 1
+  with_showings(built, week.showings.map(each => Showing { ..each, film: last - each.film }))
 }
 
 type ScreenNumber = Int where 0 <= it < 3

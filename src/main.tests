@@ -7,7 +7,7 @@ import server/scenarios {
 import ./calendar { Day }
 import ./helpers {
   Draft, LateShow, at, booked_late, cenote, cinema, cinema_with, drafted, marathon, opening_week,
-  premieres_by_hand, showing, wednesday, week_before, with_marathon,
+  premieres_by_hand, showing, wednesday, week_before, films_reversed, with_marathon,
 }
 import ./keystrokes { alt, clear_field, control_c, down, escape, fill_keys, up }
 import ./plan { Plan }
@@ -173,11 +173,15 @@ test "a renamed screen waits for last week's film, and not the one that has its 
   })
 }
 
+fn saved_week_before(showings: [Showing]) -> Text {
+  folder.as_saved(films_reversed(week_before(showings)))
+}
+
 test "premieres count in the export's warning, and are only listed in their own week"
     with scenarios {
-  earlier = week_before([wednesday(0, "00:05"), wednesday(1, "00:30", :subtitled)])
+  earlier = saved_week_before([wednesday(0, "00:05"), wednesday(1, "00:30", :subtitled)])
   with_saved_week(opening_week(), () => {
-    write_file(earlier_file, folder.as_saved(earlier))
+    write_file(earlier_file, earlier)
     program = open()
     press(program, "x", "Careful: 0 flagged, 12 owed.")
     quit(program)
@@ -191,8 +195,8 @@ test "premieres count in the export's warning, and are only listed in their own 
 
 test "working on a week leaves the files of the weeks around it as they were" with scenarios {
   // The blank line would be lost if the file were saved again.
-  other = week_before([wednesday(0, "00:05"), wednesday(1, "00:30", :subtitled)])
-  (paths, contents) = ([earlier_file, "cine/2027-01-21.json"], "{folder.as_saved(other)}\n")
+  other = saved_week_before([wednesday(0, "00:05"), wednesday(1, "00:30", :subtitled)])
+  (paths, contents) = ([earlier_file, "cine/2027-01-21.json"], "{other}\n")
   with_saved_week(opening_week(), () => {
     for path in paths { write_file(path, contents) }
     program = open()
@@ -214,7 +218,7 @@ test "working on a week leaves the files of the weeks around it as they were" wi
 
 test "a week with no file counts its premieres, for as long as the title is the same"
     with scenarios {
-  earlier = folder.as_saved(week_before([wednesday(0, "00:05")]))
+  earlier = saved_week_before([wednesday(0, "00:05")])
   scenarios.run(main, autostart: false, files: [(earlier_file, earlier)], () => {
     program = open()
     press(program, "2{down}e\t\t10\r", " 1/10")
@@ -251,7 +255,7 @@ test "only the week just before has premieres" with scenarios {
   with_saved_week(opening_week(), () => {
     write_file(
       each("cine/2026-12-31.json", "cine/2027-01-21.json"),
-      folder.as_saved(week_before([wednesday(0, "00:05")])),
+      saved_week_before([wednesday(0, "00:05")]),
     )
 
     program = open()

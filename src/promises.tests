@@ -1,6 +1,6 @@
 import ./helpers {
   LateShow, booked_late, cinema, cinema_with, opening_week, premieres_by_hand, showing, wednesday,
-  week_before,
+  week_before, films_reversed,
 }
 import ./neighbors { Neighbors }
 import ./week { Film }
@@ -24,7 +24,9 @@ test "a showing across or after midnight counts once, even on the week's last ni
   expect progress(plan, 0, :dubbed).shown == 2
 }
 
-fn opening_after(earlier: Week) -> Plan { Plan.new(opening_week(), Neighbors { before: earlier }) }
+fn opening_after(earlier: Week) -> Plan {
+  Plan.new(opening_week(), Neighbors { before: films_reversed(earlier) })
+}
 
 test "a premiere is from 00:00 to 05:59 on Wednesday night, with no earlier showing of its film" {
   (first, count) = each(
@@ -32,8 +34,8 @@ test "a premiere is from 00:00 to 05:59 on Wednesday night, with no earlier show
     (wednesday(0, "23:59"), 0),
     (wednesday(0, "06:00"), 0),
     (wednesday(0, "18:00", :subtitled), 0),
-    (showing(0, "00:05", day: 5, film: 1), 0),
-    (showing(0, "18:00", day: 6, film: 0), 1),
+    (showing(0, "00:05", day: 5), 0),
+    (wednesday(0, "18:00", film: 1), 1),
   )
 
   plan = opening_after(week_before([wednesday(1, "05:59"), first]))
@@ -43,7 +45,7 @@ test "a premiere is from 00:00 to 05:59 on Wednesday night, with no earlier show
 
 test "a premiere only counts for exactly the same title" {
   var earlier = week_before([wednesday(0, "00:05")])
-  earlier.change_film(1, Film { title: each("cenote", "Cenóte", "Cenote 2", "Cen"), minutes: 105 })
+  earlier.change_film(0, Film { title: each("cenote", "Cenóte", "Cenote 2", "Cen"), minutes: 105 })
   expect total_owed(opening_after(earlier)) == 14
 }
 
@@ -56,14 +58,14 @@ test "a premiere that its own week's promise needs isn't counted again" {
   )
 
   var earlier = week_before([wednesday(0, "00:05"), wednesday(1, "00:30")])
-  earlier.change_film(1, Film { ..earlier.films[1], promise })
+  earlier.change_film(0, Film { ..earlier.films[0], promise })
   expect progress(opening_after(earlier), 0, :dubbed).shown == count
-  expect progress(Plan.new(earlier, Neighbors { after: opening_week() }), 1, :dubbed).shown == 2
+  expect progress(Plan.new(earlier, Neighbors { after: opening_week() }), 0, :dubbed).shown == 2
 }
 
 test "a premiere counts once, even if either week has its title twice" {
-  var earlier = week_before([wednesday(0, "00:05"), showing(1, "00:30", day: 6)])
-  earlier.change_film(0, copy earlier.films[1])
+  var earlier = week_before([wednesday(0, "00:05"), wednesday(1, "00:30", film: 1)])
+  earlier.change_film(1, copy earlier.films[0])
   var later = opening_week()
   later.change_film(1, copy later.films[0])
   plan = Plan.new(later, Neighbors { before: earlier })

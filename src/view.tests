@@ -7,7 +7,7 @@ import ./folder
 import ./helpers {
   Booking, Draft, LateShow, at, booked, booked_late, cenote, cinema, cinema_of, cinema_with,
   drafted, film_titled, screens_named, with_showings, first_date, premieres_by_hand, opening_week,
-  showing, wednesday, week_before, with_marathon,
+  showing, wednesday, week_before, films_reversed, with_marathon,
 }
 import ./keystrokes { clear_field, down, escape, fill_keys, left, pasted, right, up }
 import ./listings
@@ -657,7 +657,7 @@ test "a fill's message is whole on one line, with the largest numbers" {
 }
 
 fn after_premieres(showings: [Showing], week: Week = opening_week()) -> Desk {
-  Desk.new(week, Neighbors { before: week_before(showings) })
+  Desk.new(week, Neighbors { before: films_reversed(week_before(showings)) })
 }
 
 test "premieres count in their own versions, and a line says so while their film is selected" {
@@ -674,7 +674,7 @@ test "there's no premiere, and no line, if the film was shown before that midnig
   (showings, count) = each(
     ([wednesday(0, "00:00"), wednesday(1, "05:59")][..], 2),
     ([wednesday(0, "23:55"), wednesday(1, "05:59")][..], 0),
-    ([showing(0, "00:05", day: 5, film: 1)][..], 0),
+    ([showing(0, "00:05", day: 5)][..], 0),
   )
 
   var desk = after_premieres(showings)
@@ -685,8 +685,8 @@ test "there's no premiere, and no line, if the film was shown before that midnig
 test "an earlier showing in another version rules out its own film's premiere, and no other's" {
   var desk = after_premieres(
     [
-      showing(0, "18:00", day: 2, version: :subtitled),
-      showing(1, "00:20", day: 6),
+      showing(0, "18:00", day: 2, film: 1, version: :subtitled),
+      wednesday(1, "00:20", film: 1),
       wednesday(0, "00:05"),
     ],
     opening_week(marea: Promise { dubbed: 3 }),
@@ -739,11 +739,9 @@ test "the line's Wednesday is the day before the week, in any year" {
   expect wording.premieres(thursday, 1) == "Includes 1 premiere from {text}."
 }
 
-fn premiere(screen: Size, start: Str) -> Showing { showing(screen, start, day: 6) }
-
 test "a suggestion that costs premieres says so, and neither an undo nor a harmless move does" {
   var week =
-    with_marathon([0, 1].map(screen => Showing { ..premiere(screen, "00:15"), percent_full: 100 }))
+    with_marathon([0, 1].map(screen => Showing { ..wednesday(screen, "00:15"), percent_full: 100 }))
   week.house.crews = 2
   var desk = Desk.new(week)
   expect desk.press("[s").ends_with(
@@ -755,7 +753,7 @@ test "a suggestion that costs premieres says so, and neither an undo nor a harml
 }
 
 test "a copied day says so if it replaces a premiere, or shows its film sooner" {
-  var desk = Desk.new(with_marathon([showing(0, "12:00", film: 1), premiere(0, "00:05")]))
+  var desk = Desk.new(with_marathon([showing(0, "12:00", film: 1), wednesday(0, "00:05")]))
   warned = "Copied. Press u to undo. Careful: 1 premiere no longer counts."
   expect desk.press("ca\r").ends_with(warned)
   expect desk.press("u[cf\r").ends_with(warned)
@@ -763,7 +761,7 @@ test "a copied day says so if it replaces a premiere, or shows its film sooner" 
 }
 
 test "a fill's longest message leaves room for the warning, and for a failed save" {
-  var week = cenote([premiere(1, "00:05")], dubbed: 99_999)
+  var week = cenote([wednesday(1, "00:05")], dubbed: 99_999)
   week.house.lobby_capacity = 99
   var desk = Desk.new(week)
   desk.app.save_problem = "Not saved: the week's file was changed elsewhere"
@@ -772,7 +770,7 @@ test "a fill's longest message leaves room for the warning, and for a failed sav
 }
 
 test "a premiere that goes to another film is lost, and none is lost with another film's deletion" {
-  var desk = Desk.new(week_before([wednesday(0, "00:05")]))
+  var desk = Desk.new(films_reversed(week_before([wednesday(0, "00:05")])))
   expect not desk.press("2d").contains("Careful") and desk.app.plan.week.films.size == 1
   expect desk.press("u1[e\t{right}\r").ends_with("\nCareful: 1 premiere no longer counts.")
 }
