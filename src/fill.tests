@@ -1,7 +1,7 @@
 import ./clashes
 import ./helpers {
-  Cleanings, Draft, LateShow, at, booked_late, cinema, cinema_with, cleaned_in, drafted,
-  premieres_by_hand, showing,
+  Cleanings, Draft, LateShow, ScreenNumber, at, booked_late, cinema, cinema_with, cleaned_in,
+  drafted, premieres_by_hand, showing,
 }
 import ./neighbors { Neighbors }
 import ./week { Film, Promise, Screen }
@@ -115,7 +115,7 @@ fn filled_by_hand(take plan: Plan, request: Request) -> Week {
   }
 }
 
-type Few = Int where 0 <= it < 3
+type MoreDays = Int where 0 <= it < 3
 type Minutes = Int where 0 <= it <= 8 * 60
 
 // A generated fill, over some of the days and hours that a generated week is busy in.
@@ -127,9 +127,9 @@ data Trial {
   has_small_lobby: Bool,
   is_short: Bool,
   version: Version,
-  screen: Few,
+  screen: ScreenNumber,
   percent_full: Percent,
-  more_days: Few,
+  more_days: MoreDays,
   opens_after: Minutes,
   lasts: Minutes,
   amount: Amount,

@@ -97,7 +97,7 @@ pub fn films_reversed(week: Week) -> Week {
   with_showings(built, week.showings.map(each => Showing { ..each, film: last - each.film }))
 }
 
-type ScreenNumber = Int where 0 <= it < 3
+pub type ScreenNumber = Int where 0 <= it < 3
 type FiveMinuteMark = Int where 0 <= it < 120
 
 // A generated showing. They all fall in ten hours on three screens, so they often meet.

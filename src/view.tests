@@ -168,8 +168,11 @@ test "a clash with another week says which, on either side" {
   expect earlier.press("[").contains(with_next)
 }
 
-type Few = Int where 0 <= it < 4
-type ScreenEdit = add(name: Few) | rename(screen: Few, name: Few) | delete(screen: Few)
+type WeekNumber = Int where 0 <= it < 4
+
+// A row of the screens tab, or one of four names. With so few, edits often meet.
+type Pick = Int where 0 <= it < 4
+type ScreenEdit = add(name: Pick) | rename(screen: Pick, name: Pick) | delete(screen: Pick)
 
 // Opens one of several weeks in a row, as the program would, changes its screens and saves it. No
 // screen's seats are changed, so they tell which one it really is.
@@ -237,7 +240,7 @@ fn expect_true_matches(files: [Week?], edit namesakes: List<(Size, Int, Int)>) {
 }
 
 // Each edit is in one of four weeks in a row. The first two have older files, and the others none.
-fn expect_screens_followed(edits: [(Few, ScreenEdit)]) {
+fn expect_screens_followed(edits: [(WeekNumber, ScreenEdit)]) {
   second = each(numbered([1, 2, 3]), numbered([3, 2]))
   var files: List<Week?> = [numbered([1, 2, 3]), second, none, none]
   var namesakes = List<(Size, Int, Int)>()
@@ -253,7 +256,7 @@ fn expect_screens_followed(edits: [(Few, ScreenEdit)]) {
 }
 
 test "a screen stays the same screen, whatever is done to the screens in any week" (
-  edits: [(Few, ScreenEdit); 8],
+  edits: [(WeekNumber, ScreenEdit); 8],
 ) {
   expect_screens_followed(edits)
 }
@@ -809,9 +812,12 @@ fn premieres_of(take week: Week, minutes: Int) -> Int {
   premieres_by_hand(week).count(each => week.films[each.film].minutes == minutes)
 }
 
+// Where the cursor is before a change: on one of Wednesday's three screens, or on Thursday's first.
+type StartingRow = Int where 0 <= it < 4
+
 test "any change but an undo says just how many premieres it costs" (
   shows: List<LateShow>,
-  steps: [(u8, Few); 10],
+  steps: [(u8, StartingRow); 10],
 ) {
   var desk = Desk.new(booked_late(shows))
   for (choice, row) in steps {
