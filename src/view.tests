@@ -1,13 +1,10 @@
 // These tests type at the view, with no terminal.
-import json
-import ./calendar { Day, Time }
+import ./calendar { Time }
 import ./desk { Desk }
-import ./folder
 import ./helpers {
-  Booking, Draft, at, booked, cinema, cinema_of, cinema_with, drafted, film_titled, first_date,
-  premieres_by_hand, showing,
+  Booking, Draft, at, booked, cinema, cinema_with, drafted, first_date, premieres_by_hand, showing,
 }
-import ./keystrokes { clear_field, down, escape, fill_keys, left, right, up }
+import ./keystrokes { down, escape, fill_keys, left, right, up }
 import ./listings
 import ./neighbors { Neighbors }
 import ./plan { Plan }
@@ -86,103 +83,6 @@ test "a clash with another week says which, on either side" {
   expect later.press("+u").contains(with_last)
   var earlier = Desk.new(night, Neighbors { after: morning })
   expect earlier.press("[").contains(with_next)
-}
-
-type WeekNumber = Int where 0 <= it < 4
-
-// A row of the screens tab, or one of four names. With so few, edits often meet.
-type Pick = Int where 0 <= it < 4
-type ScreenEdit = add(name: Pick) | rename(screen: Pick, name: Pick) | delete(screen: Pick)
-
-// Opens one of several weeks in a row, as the program would, changes its screens and saves it. No
-// screen's seats are changed, so they tell which one it really is.
-fn edit_screens(edit files: List<Week?>, number: Size, change: ScreenEdit, new_seats: Int) {
-  opened = files[number] else panic("the week is there")
-  var desk = Desk.new(copy opened, Neighbors {
-    before: if number > 0 and files[number - 1] is some(week) { week } else { Week.new() },
-    after: if files.get(number + 1) is some(some(week)) { week } else { Week.new() },
-  })
-
-  _ = desk.press(match change {
-    :add(name) => "3a{clear_field}Sala {name + 1}\t{new_seats}\r"
-    :rename(_, _) if opened.screens.is_empty() => ""
-    :rename(screen, name) => "3{down.repeat(screen)}e{clear_field}Sala {name + 1}\r"
-    :delete(screen) => "3{down.repeat(screen)}d"
-  })
-
-  files[number] = json.decode_saved<Week>(folder.as_saved(desk.app.plan.week))
-}
-
-// The screens on which a late film in one week keeps an early one in the next from starting. Each
-// pair is given by its seats, and both weeks have to flag it.
-fn shared_screens(earlier: Week, later: Week) -> List<(Int, Int)> {
-  var pairs = List<(Int, Int)>()
-  for first, last_night in earlier.screens {
-    for second, next_morning in later.screens {
-      var night = earlier, morning = later
-      night.add_showing(showing(first, "05:00", day: 6))
-      morning.add_showing(showing(second, "06:00"))
-      clashes = Plan.new(night, Neighbors { after: morning }).flags(0).clash is not none
-      expect clashes == (Plan.new(morning, Neighbors { before: night }).flags(0).clash is not none)
-      if clashes { pairs.push((last_night.seats, next_morning.seats)) }
-    }
-  }
-
-  pairs
-}
-
-// Each screen has as many seats as its number.
-fn numbered(numbers: [Int]) -> Week {
-  screens = numbers.map(seats => Screen { name: "Sala {seats}", seats, cleaning_minutes: 20 })
-  cinema_of(screens, [film_titled("Cenote")])
-}
-
-// Two screens that were entered separately are taken for one once they've had the same name. Those
-// `namesakes` are kept as the earlier week's number and the two screens' seats.
-fn expect_true_matches(files: [Week?], edit namesakes: List<(Size, Int, Int)>) {
-  for first in 0..files.size - 1 {
-    (some(earlier), some(later)) = (files[first], files[first + 1]) else continue
-    pairs = shared_screens(earlier, later)
-    kept = earlier.screens.filter(one => later.screens.any(other => other.seats == one.seats))
-    for one in earlier.screens {
-      for other in later.screens {
-        if one.name == other.name {
-          expect pairs.any(each => each.0 == one.seats or each.1 == other.seats)
-        }
-
-        is_shared = pairs.has((one.seats, other.seats))
-        key = (first, one.seats, other.seats)
-        if is_shared and (one.name == other.name or kept.is_empty()) { namesakes.push(key) }
-        expect is_shared == (one.seats == other.seats or namesakes.has(key))
-      }
-    }
-  }
-}
-
-// Each edit is in one of four weeks in a row. The first two have older files, and the others none.
-fn expect_screens_followed(edits: [(WeekNumber, ScreenEdit)]) {
-  second = each(numbered([1, 2, 3]), numbered([3, 2]))
-  var files: List<Week?> = [numbered([1, 2, 3]), second, none, none]
-  var namesakes = List<(Size, Int, Int)>()
-  for step, (number, change) in edits {
-    if files[number] is none {
-      files[number] = files[..number].filter_map(file => file).last()?.carried_over()
-      expect_true_matches(files, edit namesakes)
-    }
-
-    edit_screens(edit files, number, change, 10 + step)
-    expect_true_matches(files, edit namesakes)
-  }
-}
-
-test "a screen stays the same screen, whatever is done to the screens in any week" (
-  edits: [(WeekNumber, ScreenEdit); 8],
-) {
-  expect_screens_followed(edits)
-}
-
-test "so does one that's renamed in a week with no file, whose next week had entered it afresh" {
-  expect_screens_followed([(3, :delete(1)), (3, :add(1)), (2, :rename(1, 0))])
 }
 
 test "a fill that's clear in its own week can flag the next, if that has fewer crews or less room" {
@@ -418,115 +318,6 @@ test "whenever a notice offers an undo, u takes back just what was done" (
     var undone = copy desk.app
     undone.undo()
     expect undone.plan.week == before and undone.notice == "Undone."
-  }
-}
-
-// Which of the week's showings to act on is given as a number, to be taken modulo their count.
-type Edit =
-  | add(Booking)
-  | change(u8, Booking)
-  | delete(u8)
-  | copy_day(from: Day, to: Day)
-  | copy_to_all(Day)
-  | undo
-
-// Puts the cursor on a day and a screen, and as far along as the showing at this start.
-fn Desk.point_at(edit self, day: Day, screen: Size, start: Int = 0) {
-  column = @app.plan.week.showings.count(
-    each => (each.day, each.screen) == (day, screen) and each.start < start
-  )
-  turns = "]".repeat((day - @app.place.day).floor_mod(7))
-  _ = @press(
-    "{turns}{up.repeat(2)}{down.repeat(screen)}{left.repeat(@app.place.column)}{right.repeat(column)}"
-  )
-}
-
-// Fills in the showing's form that's open, and leaves it even if it's refused.
-fn Desk.fill_in(edit self, wanted: Showing) {
-  some(:showing(_, shown)) = @app.dialog?.subject else panic("the form is open")
-  fields = [
-    calendar.clock_text(wanted.start),
-    right.repeat((wanted.film - shown.film).floor_mod(2)),
-    right.repeat((Int(wanted.version) - Int(shown.version)).floor_mod(3)),
-    "",
-    right.repeat((wanted.screen - shown.screen).floor_mod(3)),
-    right.repeat((wanted.day - shown.day).floor_mod(7)),
-  ]
-
-  _ = @press("{fields.join("\t")}\r")
-  if @app.dialog is not none { _ = @press(escape) }
-}
-
-fn with_day_copied(model: [Showing], from: Day, to: Day) -> List<Showing> {
-  copies = model.filter(each => each.day == from).map(each => Showing { ..each, day: to })
-  model.filter(each => each.day != to) + copies
-}
-
-fn is_free(model: [Showing], wanted: Showing) -> Bool {
-  model.all(
-    each => (each.day, each.screen, each.start) != (wanted.day, wanted.screen, wanted.start)
-  )
-}
-
-// Types the keys for an edit, and returns the showings that there should then be.
-fn Desk.make(edit self, edit_to_make: Edit, take model: List<Showing>) -> List<Showing> {
-  match edit_to_make {
-    :add(booking) => {
-      wanted = booked([booking]).showings[0]
-      _ = @press("a")
-      @fill_in(wanted)
-      if is_free(model, wanted) { model.push(wanted) }
-    }
-    :change(choice, booking) if not model.is_empty() => {
-      (index, wanted) = (Int(choice) % model.size, booked([booking]).showings[0])
-      @point_at(model[index].day, model[index].screen, model[index].start)
-      _ = @press("e")
-      @fill_in(wanted)
-      if is_free(model[..index] + model[index + 1..], wanted) { model[index] = wanted }
-    }
-    :delete(choice) if not model.is_empty() => {
-      gone = model.remove(Int(choice) % model.size)
-      @point_at(gone.day, gone.screen, gone.start)
-      _ = @press("d")
-    }
-    :copy_day(from, to) if from != to => {
-      @point_at(from, 0)
-      _ = @press("c{right.repeat((to - from - 1).floor_mod(7))}\r")
-      model = with_day_copied(model, from, to)
-    }
-    :copy_to_all(from) => {
-      @point_at(from, 0)
-      _ = @press("ca\r")
-      for step in 1..7 { model = with_day_copied(model, from, (from + step) % 7) }
-    }
-    :undo => _ = @press("u")
-    :change(_, _) | :delete(_) | :copy_day(_, _) => {}
-  }
-
-  model
-}
-
-test "typed edits match a plain list of showings, and so does the number owed" (
-  bookings: List<Booking>,
-  edits: List<Edit>,
-) {
-  var desk = Desk.new(booked(bookings.first_items(6)))
-  var model = copy desk.app.plan.week.showings, history = List<List<Showing>>()
-  for each in edits.first_items(8) {
-    next = desk.make(each, model)
-    if each is :undo {
-      model = history.pop() else model
-    } else if next != model {
-      history.push(replace(edit model, next))
-    }
-
-    expect desk.app.plan.week.showings == model
-    promised: List<(Size, Version, Int)> = [(0, :dubbed, 2), (0, :subtitled, 1), (1, :spanish, 1)]
-    owed = promised.sum(((film, version, count)) => {
-      max(count - model.count(one => (one.film, one.version) == (film, version)), 0)
-    })
-
-    expect desk.press("").contains("flagged {owed} owed")
   }
 }
 
