@@ -6,8 +6,8 @@ import server/scenarios {
 }
 import ./calendar { Day }
 import ./helpers {
-  Draft, LateShow, at, booked_late, cenote, cinema, cinema_with, drafted, marathon, opening_week,
-  premieres_by_hand, showing, wednesday, week_before, films_reversed, with_marathon,
+  Draft, LateShow, at, booked_late, cenote, cinema, cinema_with, drafted, films_reversed, marathon,
+  opening_week, premieres_by_hand, showing, wednesday, week_before, with_marathon,
 }
 import ./keystrokes { alt, clear_field, control_c, down, escape, fill_keys, up }
 import ./plan { Plan }
