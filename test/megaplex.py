@@ -4,17 +4,13 @@
 The argument, if there's one, is the number of screens. Each has seven showings a day.
 """
 import csv
-import fcntl
 import json
 import os
-import pty
 import resource
-import select
-import struct
-import subprocess
 import sys
-import termios
 import time
+
+from terminal import open_week, read_output
 
 SCREENS = int(sys.argv[1]) if len(sys.argv) > 1 else 40
 SAVED = "cine/2027-01-14.json"
@@ -47,22 +43,15 @@ def run(week, keys, around=None):
         with open(path, "w") as file:
             json.dump(week if path == SAVED else around or week, file)
 
-    ours, theirs = pty.openpty()
-    fcntl.ioctl(theirs, termios.TIOCSWINSZ, struct.pack("HHHH", 50, 160, 0, 0))
     began = time.monotonic()
-    child = subprocess.Popen([os.environ["PROGRAM"], "cine", "--week", "2027-01-14"],
-                             stdin=theirs, stdout=theirs, stderr=theirs)
     output, untyped = b"", keys.encode()
-    try:
+    with open_week(columns=160, rows=50) as (child, terminal):
         while child.poll() is None:
             assert time.monotonic() - began < 60, "it took over a minute"
-            if select.select([ours], [], [], 0.05)[0]:
-                output += os.read(ours, 1 << 16)
+            output += read_output(terminal)
             if untyped and b"flagged" in output:
-                os.write(ours, untyped)
+                os.write(terminal, untyped)
                 untyped = b""
-    finally:
-        child.kill()
 
     assert child.returncode == 0 and b"panic" not in output, output[-500:]
     print(f"{len(keys)} keys with {week['house']['crews']} crews: {time.monotonic() - began:.1f} s")

@@ -3,16 +3,12 @@
 
 The simulated disk of src/main.tests can't show that, since it takes a real rename.
 """
-import fcntl
 import json
 import os
-import pty
-import select
-import struct
-import subprocess
-import termios
 import time
 from pathlib import Path
+
+from terminal import open_week, read_output
 
 
 def write_week(folder, *showings):
@@ -30,29 +26,22 @@ def write_week(folder, *showings):
     return contents
 
 
-def press(keys, expected):
+def press(terminal, keys, expected):
     os.write(terminal, keys)
     output, deadline = b"", time.monotonic() + 20
     while expected not in output:
         assert time.monotonic() < deadline, f"it didn't show {expected}"
-        if select.select([terminal], [], [], 0.05)[0]:
-            output += os.read(terminal, 1 << 16)
+        output += read_output(terminal)
 
 
 write_week("cine", (0, 720))
 backup = write_week("backup", (0, 720), (1, 1080))
-terminal, its_end = pty.openpty()
-fcntl.ioctl(its_end, termios.TIOCSWINSZ, struct.pack("HHHH", 24, 80, 0, 0))
-child = subprocess.Popen([os.environ["PROGRAM"], "cine", "--week", "2027-01-14"],
-                         stdin=its_end, stdout=its_end, stderr=its_end)
-try:
-    press(b"", b"flagged")
+with open_week(columns=80, rows=24) as (child, terminal):
+    press(terminal, b"", b"flagged")
     os.rename("cine", "aside")
     os.rename("backup", "cine")
-    press(b"+", b"changed elsewhere")
-    press(b"q", b'"start": 725')
+    press(terminal, b"+", b"changed elsewhere")
+    press(terminal, b"q", b'"start": 725')
     assert child.wait(20) == 1
-finally:
-    child.kill()
 
 assert Path("cine/2027-01-14.json").read_bytes() == backup
