@@ -1,7 +1,7 @@
 // These tests type in the forms. A fill's form is in fill.tests.
 import ./desk { Desk }
-import ./helpers { at, cinema, cinema_with, first_date, showing }
-import ./keystrokes { clear_field, down, escape, left, pasted, right, up }
+import ./helpers { at, cenote, cinema, cinema_with, first_date, showing }
+import ./keystrokes { clear_field, delete, down, escape, left, pasted, right, up }
 import ./listings
 
 test "screens are added, edited and deleted, and each change can be undone" {
@@ -74,6 +74,22 @@ test "a new showing follows the screen's last, unless another start is typed" {
   expect desk.press("a25:00\r").contains("Start must be a time")
   expect desk.press("{clear_field}14:10\r").contains("already has a showing at that very time")
   expect desk.app.plan.week.showings.size == 2
+}
+
+test "if the screen isn't clean until another business day, it's offered the house's first start" {
+  (last, offered) = each(("03:35", "05:55"), ("03:36", "11:00"))
+  var desk = Desk.new(cenote([showing(0, last)]))
+  expect desk.press("a").contains("Start {offered}")
+}
+
+test "the Delete key deletes a showing, and Enter on an empty row adds one" {
+  var desk = Desk.new(cenote([showing(0, "12:00")]))
+  expect desk.press(delete).ends_with("Deleted. Press u to undo.")
+  expect desk.app.plan.week == cenote()
+
+  screen = desk.press("\r")
+  expect screen.contains("Add a showing") and screen.contains("Start 11:00")
+  expect desk.press("\r").contains("Sala 1 11:00-13:00")
 }
 
 test "the cursor follows a showing to another screen and day" {

@@ -6,7 +6,7 @@ import ./helpers {
 import ./keystrokes { down, escape, fill_keys, right }
 import ./listings
 import ./neighbors { Neighbors }
-import ./week { Film, House, Promise, Screen }
+import ./week { Film, House, Promise }
 import ./wording
 
 // As many showings as fit on Thursday, of the first film on the first screen.

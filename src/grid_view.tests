@@ -1,8 +1,8 @@
 import ./calendar { Time }
 import ./desk { Desk }
-import ./helpers { at, cinema, cinema_with, showing }
+import ./helpers { at, cinema, cinema_of, cinema_with, salas, showing }
 import ./keystrokes { down, right, up }
-import ./week { Film, House, Screen, Showing }
+import ./week { House, Screen, Showing }
 
 test "the grid shows each showing's times, crew and version" {
   var desk =
@@ -54,6 +54,17 @@ test "the grid scrolls to the cursor, and points to trouble that's out of sight"
   expect desk.press("").contains("›\nDOB Río Bravo DOB Río Bravo DOB Río Bravo DOB Río Bravo !")
   expect desk.press(right.repeat(5)).contains("X21:00-23:00")
   expect desk.press(down.repeat(25)).contains("Sala 20 no showings")
+}
+
+test "the grid goes down a page at a time, and counts the screens above and below" {
+  (steps, first, marks) = each((0, 1, "↓14"), (6, 7, "↑6 ↓8"), (19, 15, "↑14"))
+  var desk = Desk.new(cinema_of(salas(20)))
+  screen = desk.press(down.repeat(steps))
+  for number in 1..=20 {
+    expect screen.contains("Sala {number} no showings") == (first <= number < first + 6)
+  }
+
+  expect screen.words().filter(word => word.contains("↑") or word.contains("↓")).join(" ") == marks
 }
 
 test "plus and minus move a showing through midnight, but not out of its business day" {

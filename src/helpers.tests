@@ -23,8 +23,13 @@ pub fn wednesday(screen: Size, start: Str, version: Version = :dubbed, film: Siz
   showing(screen, start, 6, film, version)
 }
 
-pub fn screens_named(names: [Str]) -> List<Screen> {
-  names.map(name => Screen { name, seats: 200, cleaning_minutes: 20 })
+fn screen_named(name: Str) -> Screen { Screen { name, seats: 200, cleaning_minutes: 20 } }
+
+pub fn screens_named(names: [Str]) -> List<Screen> { names.map(screen_named) }
+
+// Sala 1, Sala 2 and so on.
+pub fn salas(count: Size) -> List<Screen> {
+  List.filled_by(count, at => screen_named("Sala {at + 1}"))
 }
 
 // With its trailers, it takes two hours.
@@ -49,7 +54,7 @@ pub fn with_showings(take week: Week, showings: [Showing]) -> Week {
 
 // Two crews and three screens. With its trailers, La Niña takes an hour and three quarters.
 pub fn cinema() -> Week {
-  cinema_of(screens_named(["Sala 1", "Sala 2", "Sala 3"]), [
+  cinema_of(salas(3), [
     film_titled("Río Bravo", Promise { dubbed: 2, subtitled: 1 }),
     Film { title: "La Niña", minutes: 90, promise: Promise { spanish: 1 } },
   ])
@@ -60,7 +65,7 @@ pub fn cinema_with(showings: [Showing]) -> Week { with_showings(cinema(), showin
 // One crew and two screens, with these showings. Cenote is film 0, here and in the weeks below.
 pub fn cenote(showings: [Showing] = [], dubbed: week.Count = 10) -> Week {
   film = film_titled("Cenote", Promise { dubbed, subtitled: 4 })
-  var built = cinema_of(screens_named(["Sala 1", "Sala 2"]), [film])
+  var built = cinema_of(salas(2), [film])
   built.house.crews = 1
   with_showings(built, showings)
 }
@@ -68,7 +73,7 @@ pub fn cenote(showings: [Showing] = [], dubbed: week.Count = 10) -> Week {
 // One crew and three screens, with these showings of Cenote, and of Maratón, which is film 1.
 pub fn with_marathon(showings: [Showing] = []) -> Week {
   var built = cenote()
-  built.add_screen(Screen { ..built.screens[0], name: "Sala 3" })
+  built.add_screen(screen_named("Sala 3"))
   built.add_film(Film { title: "Maratón", minutes: 660 })
   with_showings(built, showings)
 }

@@ -1,5 +1,7 @@
 import ./desk { Desk }
-import ./helpers { Draft, at, cinema_with, drafted, showing }
+import ./helpers {
+  Draft, at, cinema_of, cinema_with, drafted, film_titled, salas, showing, with_showings,
+}
 import ./week { House }
 
 test "the working hours stretch to the first arrival and the last cleaning" {
@@ -33,6 +35,17 @@ test "the strips show when the lobby and the crews are overwhelmed" {
   week.house = House { crews: 1, lobby_capacity: 150 }
   var desk = Desk.new(week)
   expect desk.press("").contains("Lobby !! !!\nCrews ············!!1")
+}
+
+test "the crews' strip has a plus where more than nine are busy" {
+  var week = cinema_of(salas(10), [film_titled("Cenote")])
+  week.house = House { crews: 10, lobby_capacity: 1000 }
+  var desk = Desk.new(with_showings(week, List.filled_by(10, screen => showing(screen, "12:00"))))
+
+  // The strip begins at 11:00, and has four columns to an hour.
+  screen = desk.press("")
+  expect screen.contains(" 0 flagged") and screen.contains("Crews ············++·")
+  expect desk.press("d").contains("Crews ············99·")
 }
 
 test "the crews' tab lists each crew's round, and what it reaches too late" {

@@ -7,14 +7,16 @@ import server/scenarios {
 import ./calendar { Day }
 import ./helpers {
   Draft, LateShow, at, booked_late, cenote, cinema, cinema_with, drafted, films_reversed, marathon,
-  opening_week, premieres_by_hand, showing, wednesday, week_before, with_marathon,
+  opening_week, premieres_by_hand, showing, wednesday, week_before, with_marathon, with_showings,
 }
 import ./keystrokes { alt, clear_field, control_c, down, escape, fill_keys, up }
 import ./plan { Plan }
 import ./suggest
 import ./week { Film, House, Promise, Showing }
 
+const earlier_file = "cine/2027-01-07.json"
 const week_file = "cine/2027-01-14.json"
+const later_file = "cine/2027-01-21.json"
 
 fn with_saved_week(week: Week, scene: fn()) {
   scenarios.run(main, autostart: false, files: [(week_file, folder.as_saved(week))], scene)
@@ -58,6 +60,28 @@ test "a week is entered from nothing, and is there the next time" with scenarios
     first.type_text("3a\r2aRoma\t135\r1a0030\r")
     quit(first)
     press(open(), "", "00:30-03:00")
+  })
+}
+
+const sample: Str = embed "../sample/2027-01-14.json"
+
+test "the sample is finished by taking its suggestions and copying its day" with scenarios {
+  scenarios.run(main, autostart: false, files: [(week_file, sample)], () => {
+    program = open()
+    press(program, "", " 8 flagged  92 owed")
+    for notice in [
+      "Moved to 12:45",
+      "There's no suggestion here",
+      "Moved to 16:25",
+      "There's no suggestion here",
+      "Moved to 18:50",
+    ] {
+      press(program, "ns", notice)
+    }
+
+    press(program, "ca\r", " 0 flagged  0 owed")
+    press(program, "x", "Exported")
+    expect not screen(program).contains("Careful")
   })
 }
 
@@ -142,8 +166,6 @@ test "a fill waits for the week before, and is saved and exported" with scenario
   })
 }
 
-const earlier_file = "cine/2027-01-07.json"
-
 test "a renamed screen waits for last week's film, though another screen is deleted"
     with scenarios {
   earlier = folder.as_saved(with_marathon([marathon(2)]))
@@ -196,7 +218,7 @@ test "premieres count in the export's warning, and are only listed in their own 
 test "working on a week leaves the files of the weeks around it as they were" with scenarios {
   // The blank line would be lost if the file were saved again.
   other = saved_week_before([wednesday(0, "00:05"), wednesday(1, "00:30", :subtitled)])
-  (paths, contents) = ([earlier_file, "cine/2027-01-21.json"], "{other}\n")
+  (paths, contents) = ([earlier_file, later_file], "{other}\n")
   with_saved_week(opening_week(), () => {
     for path in paths { write_file(path, contents) }
     program = open()
@@ -232,6 +254,22 @@ test "a week with no file counts its premieres, for as long as the title is the 
   })
 }
 
+test "retitling a premiere's film gives no warning, though the next week's count falls"
+    with scenarios {
+  with_saved_week(with_showings(cenote().carried_over(), [wednesday(0, "00:05")]), () => {
+    write_file(later_file, folder.as_saved(cenote()))
+    next_week = open("2027-01-21")
+    press(next_week, "2", " 1/10")
+    quit(next_week)
+
+    program = open()
+    press(program, "2e 2\r", "Cenote 2")
+    quit(program)
+    expect not program.terminal_output().contains("Careful")
+    press(open("2027-01-21"), "2", " 0/10")
+  })
+}
+
 test "the header, the films tab, the export's warning and a fill agree on what's owed" (
   shows: [LateShow; 6],
 ) with scenarios {
@@ -253,10 +291,7 @@ test "the header, the films tab, the export's warning and a fill agree on what's
 
 test "only the week just before has premieres" with scenarios {
   with_saved_week(opening_week(), () => {
-    write_file(
-      each("cine/2026-12-31.json", "cine/2027-01-21.json"),
-      saved_week_before([wednesday(0, "00:05")]),
-    )
+    write_file(each("cine/2026-12-31.json", later_file), saved_week_before([wednesday(0, "00:05")]))
 
     program = open()
     press(program, "", " 14 owed")
@@ -299,7 +334,7 @@ test "the night between two weeks gets the same flags and suggestions as any oth
   }
 
   with_saved_week(around_dawn(drafts, 6, none), () => {
-    write_file("cine/2027-01-21.json", folder.as_saved(around_dawn(drafts, none, 0)))
+    write_file(later_file, folder.as_saved(around_dawn(drafts, none, 0)))
     program = open(date)
     press(program, "", " {flagged.size} flagged")
     press(program, if day == 0 { "[s" } else { "s" }, notice)
@@ -366,6 +401,15 @@ test "in any form, Alt with any letter leaves it open and the week as it was" wi
     expect becomes_true(1s, () => not screen(program).contains("Esc cancel"))
     quit(program)
     expect read_file(week_file) == cenote_at("12:00")
+  })
+}
+
+test "in the grid, Alt-D deletes nothing and Alt-Q doesn't quit" with scenarios {
+  with_saved_week(cenote([showing(0, "12:00")]), () => {
+    program = open()
+    program.type_text(alt('d') + alt('q'))
+    expect program.wait_for_exit(1s) is none
+    expect screen(program).contains("12:00-14:00") and read_file(week_file) == cenote_at("12:00")
   })
 }
 

@@ -1,7 +1,7 @@
 import ./desk { Desk }
 import ./helpers { cinema_of, film_titled, screens_named, showing, with_showings }
 import ./keystrokes { escape, right, up }
-import ./week { Film, Week }
+import ./week { Week }
 
 test "a name that doesn't fit loses its middle" {
   expect shortened("Sala Tradicional 1", 18) == "Sala Tradicional 1"

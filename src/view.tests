@@ -1,6 +1,6 @@
 import ./desk { Desk }
-import ./helpers { cinema, cinema_with, showing }
-import ./keystrokes { escape, right }
+import ./helpers { cenote, cinema, cinema_with, showing }
+import ./keystrokes { alt, escape, right }
 
 test "the brackets go round the week's days" {
   var desk = Desk.new(cinema())
@@ -14,6 +14,15 @@ test "the help lists the keys, and takes none of them while it's open" {
   var desk = Desk.new(cinema_with([showing(0, "12:00")]))
   expect desk.press("?d").contains("take the suggested start")
   expect desk.press(escape).contains("Sala 1 12:00-14:00")
+}
+
+test "the help is closed by ? or q, without quitting, and not by Alt with a letter" {
+  var desk = Desk.new(cenote([showing(0, "12:00")]))
+  expect desk.press("?{alt('d')}").contains("Keys and marks")
+
+  screen = desk.press(each("?", "q"))
+  expect screen.contains("Sala 1 12:00-14:00") and not screen.contains("Keys and marks")
+  expect not desk.session.has_quit()
 }
 
 test "every tab can be drawn on a terminal of any size" {
