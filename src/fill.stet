@@ -7,6 +7,7 @@ import ./lobby { headcount }
 import ./neighbors { Side }
 import ./plan { Plan }
 import ./promises
+import ./spillover
 import ./suggest { turnaround }
 import ./timeline { Slot }
 import ./week { Percent, Showing, Version, Week, same_cinema }
@@ -272,7 +273,8 @@ proof fn works_if_harmless(before: Plan, after: Plan, showing: Showing) {
   spec index = before.week.showings.size
   spec slot = timeline.slot_of(before.week, showing)
   spec arrival = before.week.house.arrival_minutes
-  prove before.neighbors.slots(before.week) == after.neighbors.slots(after.week)
+  prove spillover.slots(before.week, before.neighbors)
+    == spillover.slots(after.week, after.neighbors)
   prove after.slots == before.slots[..index] + [slot] + before.slots[index..]
   prove keeps_slots(before, after)
   prove every minute: Int {
@@ -320,12 +322,12 @@ pub proof fn it_allows_for_neighbors(before: Plan, after: Plan, index: Size, sid
   spec ours = after.week.showings[index]
   spec theirs = other.showings[at]
   spec gap = ((side * 7 + theirs.day - ours.day) * 24 * 60) + theirs.start - ours.start
-  claim if after.neighbors.slots(after.week) returns _ {
+  claim if spillover.slots(after.week, after.neighbors) returns _ {
     gap >= turnaround(after.week, ours) or -gap >= turnaround(other, theirs)
   }
 
-  spec seen = neighbors.seen_from(after.week.screens, other, side)[at]
-  spec around = after.neighbors.slots(after.week)
+  spec seen = spillover.seen_from(after.week.screens, other, side)[at]
+  spec around = spillover.slots(after.week, after.neighbors)
   prove timeline.describes(timeline.slots_of(other)[at], theirs, other)
   prove timeline.describes(after.slots[index], ours, after.week)
   if around.find(seen) is some(position) {

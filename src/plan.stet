@@ -3,6 +3,7 @@ import ./clashes { Clash, stay_apart }
 import ./crews { Cleaning }
 import ./lobby
 import ./neighbors { Neighbors }
+import ./spillover
 import ./timeline { Slot }
 import ./week { Week }
 
@@ -14,7 +15,7 @@ pub type Plan {
   pub readonly rota: List<Cleaning>,
 }
   claim @slots.size >= @week.showings.size and @rota.size == @slots.size
-  claim @slots == timeline.slots_of(@week) + @neighbors.slots(@week)
+  claim @slots == timeline.slots_of(@week) + spillover.slots(@week, @neighbors)
   claim @rota == crews.assign(@slots, @week.house.crews)
 
 pub fn Plan.new(take week: Week, take neighbors: Neighbors = Neighbors {}) -> Plan {
@@ -22,7 +23,7 @@ pub fn Plan.new(take week: Week, take neighbors: Neighbors = Neighbors {}) -> Pl
   claim terminates
   claim never panics
 
-  slots = timeline.slots_of(week) + neighbors.slots(week)
+  slots = timeline.slots_of(week) + spillover.slots(week, neighbors)
   rota = crews.assign(slots, week.house.crews)
   Plan { week, neighbors, slots, rota }
 }

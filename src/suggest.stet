@@ -6,6 +6,7 @@ import ./lobby
 import ./identity
 import ./neighbors { Side }
 import ./plan { Plan }
+import ./spillover
 import ./timeline { Slot, describes }
 import ./week { House, Showing, Week, is_moved }
 import ./workable { has_room_in_lobby, is_workable, step_minutes }
@@ -186,12 +187,12 @@ pub proof fn it_allows_for_neighbors(plan: Plan, index: Size, start: Time, side:
   spec ours = Showing { ..plan.week.showings[index], start }
   spec theirs = other.showings[at]
   spec gap = ((side * 7 + theirs.day - ours.day) * 24 * 60) + theirs.start - start
-  claim if plan.neighbors.slots(plan.week) returns _ {
+  claim if spillover.slots(plan.week, plan.neighbors) returns _ {
     gap >= turnaround(plan.week, ours) or -gap >= turnaround(other, theirs)
   }
 
-  spec seen = neighbors.seen_from(plan.week.screens, other, side)[at]
-  spec around = plan.neighbors.slots(plan.week)
+  spec seen = spillover.seen_from(plan.week.screens, other, side)[at]
+  spec around = spillover.slots(plan.week, plan.neighbors)
   spec slots = moved(plan, index, start)
   prove describes(timeline.slots_of(other)[at], theirs, other)
   prove describes(slots[index], ours, plan.week)

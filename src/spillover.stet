@@ -1,0 +1,54 @@
+// Puts the showings of the weeks on either side on this week's timeline, since they use the same
+// screens, crews and lobby.
+import ./calendar { minutes_per_day, minutes_per_week }
+import ./identity { same_screens }
+import ./neighbors { Neighbors, Side }
+import ./timeline { Slot }
+import ./week { Screen, Week }
+
+// Those of their showings that come within a day of the week, on its timeline. No cleaning and no
+// wait in the lobby is longer than that, and the rest would slow down every suggestion.
+pub fn slots(week: Week, neighbors: Neighbors) -> List<Slot> {
+  claim every slot in seen_from(week.screens, neighbors.before, -1) {
+    result.has(slot) or slot.end + 24 * 60 <= 6 * 60
+  }
+
+  claim every slot in seen_from(week.screens, neighbors.after, 1) {
+    result.has(slot) or slot.start - 24 * 60 >= latest_close(week)
+  }
+
+  (from, until) = (calendar.day_opens - minutes_per_day, latest_close(week) + minutes_per_day)
+  seen_from(week.screens, neighbors.before, -1).filter(slot => slot.end > from)
+    + seen_from(week.screens, neighbors.after, 1).filter(slot => slot.start < until)
+}
+
+// Wherever the week's showings are put, every screen could be clean by this minute.
+fn latest_close(week: Week) -> Int {
+  longest_film = week.films.map(film => film.minutes).max() else 0
+  longest_cleaning = week.screens.map(screen => screen.cleaning_minutes).max() else 0
+  calendar.day_opens
+    + minutes_per_week
+    + week.house.trailer_minutes
+    + longest_film
+    + longest_cleaning
+}
+
+pub fn seen_from(screens: [Screen], other: Week, side: Side) -> List<Slot> {
+  spec theirs = timeline.slots_of(other)
+  claim result.size == other.showings.size
+  claim every i in 0..result.size {
+    result[i].start == theirs[i].start + side * 7 * 24 * 60
+      and result[i].end == theirs[i].end + side * 7 * 24 * 60
+      and result[i].cleaning_minutes == theirs[i].cleaning_minutes
+      and result[i].people == theirs[i].people
+      and result[i].screen == same_screens(screens, other.screens, side)[theirs[i].screen]
+  }
+
+  ours = same_screens(screens, other.screens, side)
+  timeline.slots_of(other).map(slot => Slot {
+    ..slot,
+    screen: ours[slot.screen],
+    start: slot.start + side * minutes_per_week,
+    end: slot.end + side * minutes_per_week,
+  })
+}
