@@ -313,7 +313,11 @@ pub proof fn it_flags_nothing_else(before: Plan, after: Plan, index: Size) {
 
 // A new showing leaves time to clean between it and any on its screen in the week before or after.
 pub proof fn it_allows_for_neighbors(before: Plan, after: Plan, index: Size, side: Side, at: Size) {
-  spec other = if side < 0 { after.neighbors.before } else { after.neighbors.after }
+  spec other = if side == :last_week {
+    after.neighbors.last_week
+  } else {
+    after.neighbors.next_week
+  }
 
   require is_harmless(before, after) and is_new(before, after, index) and at < other.showings.size
   require identity.same_screens(after.week.screens, other.screens, side)[other.showings[at].screen]
@@ -321,7 +325,8 @@ pub proof fn it_allows_for_neighbors(before: Plan, after: Plan, index: Size, sid
 
   spec ours = after.week.showings[index]
   spec theirs = other.showings[at]
-  spec gap = ((side * 7 + theirs.day - ours.day) * 24 * 60) + theirs.start - ours.start
+  spec gap =
+    ((spillover.days_to(side) + theirs.day - ours.day) * 24 * 60) + theirs.start - ours.start
   claim if spillover.slots(after.week, after.neighbors) returns _ {
     gap >= turnaround(after.week, ours) or -gap >= turnaround(other, theirs)
   }

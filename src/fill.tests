@@ -52,7 +52,7 @@ test "a showing isn't added if it would take the crew that another screen needs"
 }
 
 test "it leaves time to clean before next week's first showing" {
-  plan = Plan.new(cinema(), Neighbors { after: cinema_with([showing(0, "06:00")]) })
+  plan = Plan.new(cinema(), Neighbors { next_week: cinema_with([showing(0, "06:00")]) })
   expect added(plan, Request { ..thursday("03:40", "05:55"), first_day: 6, last_day: 6 })
     == [showing(0, "03:40", day: 6)]
   expect added(plan, Request { ..thursday("03:45", "05:55"), first_day: 6, last_day: 6 }) == []
@@ -91,7 +91,7 @@ const promised = 9
 // The steps in NOTES.md, followed to the letter.
 fn filled_by_hand(take plan: Plan, request: Request) -> Week {
   Request { film, version, screen, percent_full, .. } = request
-  premieres = premieres_by_hand(plan.neighbors.before)
+  premieres = premieres_by_hand(plan.neighbors.last_week)
     .count(each => (each.film, each.version) == (film, version))
   var latest = [0; 7], has_dropped_out = [false; 7]
   loop {
@@ -146,7 +146,7 @@ fn Trial.plan(self) -> Plan {
   week.house.lobby_capacity = if @has_small_lobby { 120 } else { 250 }
   promise = Promise { dubbed: promised, subtitled: promised, spanish: promised }
   for film in 0..2 { week.change_film(film, Film { ..week.films[film], promise }) }
-  Plan.new(week, Neighbors { before: booked_late(@night_before) })
+  Plan.new(week, Neighbors { last_week: booked_late(@night_before) })
 }
 
 fn Trial.request(self) -> Request {

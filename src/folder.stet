@@ -34,8 +34,8 @@ pub fn load(folder: Path, first_date: Thursday) -> (Week, WeekFile) {
 pub fn load_neighbors(folder: Path, first_date: Thursday) -> Neighbors {
   var found = Neighbors {}
   for date in saved_dates(folder) {
-    if date.plus_days(days_per_week) == first_date { found.before = read_week(folder, date).0 }
-    if first_date.plus_days(days_per_week) == date { found.after = read_week(folder, date).0 }
+    if date.plus_days(days_per_week) == first_date { found.last_week = read_week(folder, date).0 }
+    if first_date.plus_days(days_per_week) == date { found.next_week = read_week(folder, date).0 }
   }
 
   found

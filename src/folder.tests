@@ -44,7 +44,7 @@ test "a week's neighbors are the weeks just before and after it, if they have fi
   open_and_save(Date { year: 2027, month: 1, day: 28 }, later)
   expect load_neighbors("cine", first_date) == Neighbors {}
   expect load_neighbors("cine", Date { year: 2027, month: 1, day: 21 })
-    == Neighbors { before: cinema(), after: later }
+    == Neighbors { last_week: cinema(), next_week: later }
 }
 
 test "an export leaves the saved week alone" {

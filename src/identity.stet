@@ -37,12 +37,10 @@ fn checksum(screens: [Screen]) -> u32 {
 
 // `theirs` is in the week on that side of ours.
 fn is_same(ours: Identity, theirs: Identity, side: Side) -> Bool {
-  if ours.id == theirs.id { return true }
-  if side < 0 {
-    return ours.last_week == theirs.id or theirs.next_week == ours.id
+  ours.id == theirs.id or match side {
+    :last_week => ours.last_week == theirs.id or theirs.next_week == ours.id
+    :next_week => ours.next_week == theirs.id or theirs.last_week == ours.id
   }
-
-  ours.next_week == theirs.id or theirs.last_week == ours.id
 }
 
 // For each of another week's screens, which of ours it's recorded to be.
@@ -102,8 +100,8 @@ fn ids_in(ours: [Screen], theirs: [Screen], side: Side) -> List<ScreenId?> {
 
 // Writes down who each screen is, here and in the weeks on either side.
 fn record(edit week: Week, neighbors: Neighbors) {
-  last_week = ids_in(week.screens, neighbors.before.screens, -1)
-  next_week = ids_in(week.screens, neighbors.after.screens, 1)
+  last_week = ids_in(week.screens, neighbors.last_week.screens, :last_week)
+  next_week = ids_in(week.screens, neighbors.next_week.screens, :next_week)
   for at, own in identities(week.screens) {
     identity = Identity { ..own, last_week: last_week[at], next_week: next_week[at] }
     week.change_screen(at, Screen { ..week.screens[at], identity })
@@ -114,7 +112,7 @@ pub fn add_screen(edit week: Week, neighbors: Neighbors, screen: Screen) {
   record(edit week, neighbors)
 
   // Every screen in the three weeks goes into the id, so that it doesn't repeat one of theirs.
-  id = checksum(neighbors.before.screens + week.screens + neighbors.after.screens + [screen])
+  id = checksum(neighbors.last_week.screens + week.screens + neighbors.next_week.screens + [screen])
   week.add_screen(Screen { ..screen, identity: Identity { name: screen.name, id } })
 }
 

@@ -2,7 +2,10 @@
 import ./week { Week }
 
 // A week that has no file is empty.
-pub data Neighbors { before: Week = Week.new(), after: Week = Week.new() }
+pub data Neighbors { last_week: Week = Week.new(), next_week: Week = Week.new() }
 
-// Which week a neighbor is, counting from this one.
-pub type Side = Int where it == -1 or it == 1
+// Which neighbor is meant, and how many weeks after the open one it begins.
+pub table Side | offset: Int {
+  last_week    | -1
+  next_week    | 1
+}

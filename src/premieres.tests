@@ -14,7 +14,7 @@ import ./week { Film, Promise, Showing, Version, Week }
 import ./wording
 
 fn opening_after(earlier: Week) -> Plan {
-  Plan.new(opening_week(), Neighbors { before: films_reversed(earlier) })
+  Plan.new(opening_week(), Neighbors { last_week: films_reversed(earlier) })
 }
 
 test "a premiere is from 00:00 to 05:59 on Wednesday night, with no earlier showing of its film" {
@@ -49,7 +49,7 @@ test "a premiere that its own week's promise needs isn't counted again" {
   var earlier = week_before([wednesday(0, "00:05"), wednesday(1, "00:30")])
   earlier.change_film(0, Film { ..earlier.films[0], promise })
   expect progress(opening_after(earlier), 0, :dubbed).shown == count
-  expect progress(Plan.new(earlier, Neighbors { after: opening_week() }), 0, :dubbed).shown == 2
+  expect progress(Plan.new(earlier, Neighbors { next_week: opening_week() }), 0, :dubbed).shown == 2
 }
 
 test "a premiere counts once, even if either week has its title twice" {
@@ -57,13 +57,13 @@ test "a premiere counts once, even if either week has its title twice" {
   earlier.change_film(1, copy earlier.films[0])
   var later = opening_week()
   later.change_film(1, copy later.films[0])
-  plan = Plan.new(later, Neighbors { before: earlier })
+  plan = Plan.new(later, Neighbors { last_week: earlier })
   expect progress(plan, 0, :dubbed).shown == 2 and progress(plan, 1, :dubbed).shown == 0
 }
 
 test "it counts the same premieres as picking them out by hand" (shows: List<LateShow>) {
   earlier = booked_late(shows)
-  plan = Plan.new(cinema(), Neighbors { before: earlier, after: earlier })
+  plan = Plan.new(cinema(), Neighbors { last_week: earlier, next_week: earlier })
   (film, version) = (each(0..2), each(Version.all))
   expect progress(plan, film, version).shown
     == premieres_by_hand(earlier).count(one => (one.film, one.version) == (film, version))
@@ -72,7 +72,7 @@ test "it counts the same premieres as picking them out by hand" (shows: List<Lat
 // What the opening week shows of them.
 
 fn after_premieres(showings: [Showing], week: Week = opening_week()) -> Desk {
-  Desk.new(week, Neighbors { before: films_reversed(week_before(showings)) })
+  Desk.new(week, Neighbors { last_week: films_reversed(week_before(showings)) })
 }
 
 test "premieres count in their own versions, and a line says so while their film is selected" {

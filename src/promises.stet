@@ -112,9 +112,9 @@ fn passed_on(earlier: Week, film: Size, version: Version) -> Size {
 pub fn premieres(plan: Plan, film: Size, version: Version) -> Size {
   require film < plan.week.films.size
 
-  claim result == premieres_for(plan.week.films, plan.neighbors.before, film, version)
+  claim result == premieres_for(plan.week.films, plan.neighbors.last_week, film, version)
 
-  (title, earlier) = (plan.week.films[film].title, plan.neighbors.before)
+  (title, earlier) = (plan.week.films[film].title, plan.neighbors.last_week)
 
   // A file that was edited by hand may have a title twice, and a premiere mustn't count for both.
   if plan.week.films[..film].any(other => other.title == title) { return 0 }
@@ -136,7 +136,7 @@ pub spec fn credited(week: Week, earlier: Week, film: Int, version: Version) -> 
 pub fn progress(plan: Plan, film: Size, version: Version) -> Progress {
   require film < plan.week.films.size
 
-  claim result.shown == credited(plan.week, plan.neighbors.before, film, version)
+  claim result.shown == credited(plan.week, plan.neighbors.last_week, film, version)
   claim if version == :dubbed { result.promised == plan.week.films[film].promise.dubbed }
   claim if version == :subtitled { result.promised == plan.week.films[film].promise.subtitled }
   claim if version == :spanish { result.promised == plan.week.films[film].promise.spanish }
@@ -228,7 +228,7 @@ pub proof fn copies_count_instead(
 
 // How many more showings a film needs in one version to have as many as were promised.
 pub spec fn short_of(plan: Plan, film: Int, version: Version, promised: Int) -> Int {
-  max(promised - credited(plan.week, plan.neighbors.before, film, version), 0)
+  max(promised - credited(plan.week, plan.neighbors.last_week, film, version), 0)
 }
 
 pub spec fn shortfall(plan: Plan, film: Int) -> Int {

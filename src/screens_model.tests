@@ -19,8 +19,8 @@ type ScreenEdit = add(name: Pick) | rename(screen: Pick, name: Pick) | delete(sc
 fn edit_screens(edit files: List<Week?>, number: Size, change: ScreenEdit, new_seats: Int) {
   opened = files[number] else panic("the week is there")
   var desk = Desk.new(copy opened, Neighbors {
-    before: if number > 0 and files[number - 1] is some(week) { week } else { Week.new() },
-    after: if files.get(number + 1) is some(some(week)) { week } else { Week.new() },
+    last_week: if number > 0 and files[number - 1] is some(week) { week } else { Week.new() },
+    next_week: if files.get(number + 1) is some(some(week)) { week } else { Week.new() },
   })
 
   _ = desk.press(match change {
@@ -42,8 +42,9 @@ fn shared_screens(earlier: Week, later: Week) -> List<(Int, Int)> {
       var night = earlier, morning = later
       night.add_showing(showing(first, "05:00", day: 6))
       morning.add_showing(showing(second, "06:00"))
-      clashes = Plan.new(night, Neighbors { after: morning }).flags(0).clash is not none
-      expect clashes == (Plan.new(morning, Neighbors { before: night }).flags(0).clash is not none)
+      clashes = Plan.new(night, Neighbors { next_week: morning }).flags(0).clash is not none
+      expect clashes
+        == (Plan.new(morning, Neighbors { last_week: night }).flags(0).clash is not none)
       if clashes { pairs.push((last_night.seats, next_morning.seats)) }
     }
   }

@@ -9,17 +9,17 @@ import ./week { Screen, Week }
 // Those of their showings that come within a day of the week, on its timeline. No cleaning and no
 // wait in the lobby is longer than that, and the rest would slow down every suggestion.
 pub fn slots(week: Week, neighbors: Neighbors) -> List<Slot> {
-  claim every slot in seen_from(week.screens, neighbors.before, -1) {
+  claim every slot in seen_from(week.screens, neighbors.last_week, :last_week) {
     result.has(slot) or slot.end + 24 * 60 <= 6 * 60
   }
 
-  claim every slot in seen_from(week.screens, neighbors.after, 1) {
+  claim every slot in seen_from(week.screens, neighbors.next_week, :next_week) {
     result.has(slot) or slot.start - 24 * 60 >= latest_close(week)
   }
 
   (from, until) = (calendar.day_opens - minutes_per_day, latest_close(week) + minutes_per_day)
-  seen_from(week.screens, neighbors.before, -1).filter(slot => slot.end > from)
-    + seen_from(week.screens, neighbors.after, 1).filter(slot => slot.start < until)
+  seen_from(week.screens, neighbors.last_week, :last_week).filter(slot => slot.end > from)
+    + seen_from(week.screens, neighbors.next_week, :next_week).filter(slot => slot.start < until)
 }
 
 // Wherever the week's showings are put, every screen could be clean by this minute.
@@ -33,12 +33,17 @@ fn latest_close(week: Week) -> Int {
     + longest_cleaning
 }
 
+// From the open week's first day to that neighbor's.
+pub spec fn days_to(side: Side) -> Int {
+  if side == :last_week { -7 } else { 7 }
+}
+
 pub fn seen_from(screens: [Screen], other: Week, side: Side) -> List<Slot> {
   spec theirs = timeline.slots_of(other)
   claim result.size == other.showings.size
   claim every i in 0..result.size {
-    result[i].start == theirs[i].start + side * 7 * 24 * 60
-      and result[i].end == theirs[i].end + side * 7 * 24 * 60
+    result[i].start == theirs[i].start + days_to(side) * 24 * 60
+      and result[i].end == theirs[i].end + days_to(side) * 24 * 60
       and result[i].cleaning_minutes == theirs[i].cleaning_minutes
       and result[i].people == theirs[i].people
       and result[i].screen == same_screens(screens, other.screens, side)[theirs[i].screen]
@@ -48,7 +53,7 @@ pub fn seen_from(screens: [Screen], other: Week, side: Side) -> List<Slot> {
   timeline.slots_of(other).map(slot => Slot {
     ..slot,
     screen: ours[slot.screen],
-    start: slot.start + side * minutes_per_week,
-    end: slot.end + side * minutes_per_week,
+    start: slot.start + side.offset * minutes_per_week,
+    end: slot.end + side.offset * minutes_per_week,
   })
 }

@@ -16,8 +16,8 @@ test "the longest showing that there can be reaches across from Monday, or to Su
 
   // The screens are clean at 06:01 on Thursday, and at 05:59 on Sunday.
   next = cinema_with([showing(0, "06:00"), showing(1, "05:58", day: 2)])
-  expect Plan.new(next, Neighbors { before: long }).flagged() == [0, 1]
-  expect Plan.new(long, Neighbors { after: next }).flagged() == [0, 1]
+  expect Plan.new(next, Neighbors { last_week: long }).flagged() == [0, 1]
+  expect Plan.new(long, Neighbors { next_week: next }).flagged() == [0, 1]
 }
 
 test "a clash with another week says which, on either side" {
@@ -42,9 +42,9 @@ test "a clash with another week says which, on either side" {
   var night = cinema_with([showing(0, "05:00", day: 6), showing(1, "05:00", day: 6)])
   var morning = cinema_with([showing(0, start), showing(1, "07:20")])
   (night.house.crews, morning.house.crews) = (1, 1)
-  var later = Desk.new(morning, Neighbors { before: night })
+  var later = Desk.new(morning, Neighbors { last_week: night })
   expect later.press("+u").contains(with_last)
-  var earlier = Desk.new(night, Neighbors { after: morning })
+  var earlier = Desk.new(night, Neighbors { next_week: morning })
   expect earlier.press("[").contains(with_next)
 }
 
@@ -64,11 +64,11 @@ test "a fill that's clear in its own week can flag the next, if that has fewer c
   next.house = house
   expect Plan.new(next).flagged() == []
 
-  var night = Desk.new(cinema(), Neighbors { after: next })
+  var night = Desk.new(cinema(), Neighbors { next_week: next })
   expect night.press(fill_keys(first_day: "w", hours: ("0555", "0555"))).contains("Added 1;")
   expect night.app.flagged.is_empty()
 
-  var morning = Desk.new(next, Neighbors { before: night.app.plan.week })
+  var morning = Desk.new(next, Neighbors { last_week: night.app.plan.week })
   expect morning.press("n").contains(trouble)
 }
 
@@ -77,7 +77,8 @@ test "another week's showings aren't listed or drawn as this one's, and only pre
   theirs: List<Booking>,
 ) {
   var alone = Desk.new(booked(ours))
-  var desk = Desk.new(booked(ours), Neighbors { before: booked(theirs), after: booked(theirs) })
+  var desk =
+    Desk.new(booked(ours), Neighbors { last_week: booked(theirs), next_week: booked(theirs) })
   if premieres_by_hand(booked(theirs)).is_empty() { expect desk.press("2") == alone.press("2") }
   counted = booked(ours).showings + premieres_by_hand(booked(theirs))
   (film, version) = (each(0..2), each(Version.all))

@@ -177,7 +177,7 @@ pub proof fn taking_it_is_safe(before: Plan, after: Plan, index: Size, start: Ti
 
 // It leaves time to clean between this showing and any on its screen in the week before or after.
 pub proof fn it_allows_for_neighbors(plan: Plan, index: Size, start: Time, side: Side, at: Size) {
-  spec other = if side < 0 { plan.neighbors.before } else { plan.neighbors.after }
+  spec other = if side == :last_week { plan.neighbors.last_week } else { plan.neighbors.next_week }
 
   require index < plan.week.showings.size and nearest_start(plan, index) == some(start)
   require at < other.showings.size
@@ -186,7 +186,7 @@ pub proof fn it_allows_for_neighbors(plan: Plan, index: Size, start: Time, side:
 
   spec ours = Showing { ..plan.week.showings[index], start }
   spec theirs = other.showings[at]
-  spec gap = ((side * 7 + theirs.day - ours.day) * 24 * 60) + theirs.start - start
+  spec gap = ((spillover.days_to(side) + theirs.day - ours.day) * 24 * 60) + theirs.start - start
   claim if spillover.slots(plan.week, plan.neighbors) returns _ {
     gap >= turnaround(plan.week, ours) or -gap >= turnaround(other, theirs)
   }
