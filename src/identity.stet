@@ -52,16 +52,15 @@ fn known_screens(ours: [Screen], theirs: [Screen], side: Side) -> List<Size?> {
   identities(theirs).map(other => candidates.find_where(each => is_same(each, other, side)))
 }
 
-// For each of another week's screens, which of ours it is. If it's none of them, that's a position
-// past the end of ours.
-pub fn same_screens(ours: [Screen], theirs: [Screen], side: Side) -> List<Size> {
+// For each of another week's screens, which of ours it is, if any.
+pub fn same_screens(ours: [Screen], theirs: [Screen], side: Side) -> List<Size?> {
   spec recorded = known_screens(ours, theirs, side)
   claim result.size == theirs.size
   claim every at in 0..theirs.size {
     if recorded[at] is some(found) {
       result[at] == found
     } else if any i in 0..ours.size { ours[i].name == theirs[at].name and not recorded.has(i) } {
-      result[at] < ours.size and ours[result[at]].name == theirs[at].name
+      result[at] is some(index) and index < ours.size and ours[index].name == theirs[at].name
     }
   }
 
@@ -70,7 +69,7 @@ pub fn same_screens(ours: [Screen], theirs: [Screen], side: Side) -> List<Size> 
       and theirs.all(screen => screen.identity is none) {
     every at in 0..theirs.size {
       if ours.any(screen => screen.name == theirs[at].name) {
-        result[at] < ours.size and ours[result[at]].name == theirs[at].name
+        result[at] is some(index) and index < ours.size and ours[index].name == theirs[at].name
       }
     }
   }
@@ -81,7 +80,7 @@ pub fn same_screens(ours: [Screen], theirs: [Screen], side: Side) -> List<Size> 
 
 // It's the one with its name, unless that's known to be another. Between weeks that know nothing of
 // each other, it may also be one in the same position that has been renamed.
-fn likely_screen(ours: [Screen], theirs: [Screen], known: [Size?], at: Size) -> Size {
+fn likely_screen(ours: [Screen], theirs: [Screen], known: [Size?], at: Size) -> Size? {
   require at < theirs.size
 
   for index, screen in ours {
@@ -89,7 +88,7 @@ fn likely_screen(ours: [Screen], theirs: [Screen], known: [Size?], at: Size) -> 
   }
 
   is_renamed = at < ours.size and theirs.all(screen => screen.name != ours[at].name)
-  if is_renamed and known.all(each => each is none) { at } else { ours.size + at }
+  if is_renamed and known.all(each => each is none) { at } else { none }
 }
 
 // For each of our screens, its id in another week.

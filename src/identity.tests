@@ -1,7 +1,7 @@
 import json
 import ./helpers { cinema, cinema_of, screens_named }
 
-fn matched(ours: [Str]) -> List<Size> {
+fn matched(ours: [Str]) -> List<Size?> {
   same_screens(screens_named(ours), screens_named(["A", "B", "C"]), :last_week)
 }
 
@@ -12,8 +12,8 @@ test "a screen is known by its name, or by its position if it has been renamed" 
 }
 
 test "a screen that has been deleted isn't taken for another" {
-  expect matched(["B", "C"]) == [2, 0, 1]
-  expect matched(["A", "B"]) == [0, 1, 4]
+  expect matched(["B", "C"]) == [none, 0, 1]
+  expect matched(["A", "B"]) == [0, 1, none]
 }
 
 fn rename(edit week: Week, index: Size, name: Str, neighbors: Neighbors = Neighbors {}) {
@@ -29,7 +29,7 @@ fn renumbered() -> Week {
 }
 
 test "a screen that's added isn't taken for one that was deleted, unless it has its name" {
-  (name, position) = each(("Terraza", 5), ("Sala 3", 2))
+  (name, position) = each(("Sala 3", some(2)), ("Terraza", none))
   var week = cinema()
   remove_screen(edit week, Neighbors { last_week: cinema() }, 2)
   add_screen(edit week, Neighbors { last_week: cinema() }, screens_named([name])[0])
@@ -41,11 +41,11 @@ test "a screen that an older file had renamed is still matched after other chang
   var week = cinema_of(screens_named(["A", "B", "Macro"]))
   remove_screen(edit week, neighbors, 0)
   rename(edit week, 1, "IMAX", neighbors)
-  expect same_screens(week.screens, neighbors.last_week.screens, :last_week) == [2, 0, 1]
+  expect same_screens(week.screens, neighbors.last_week.screens, :last_week) == [none, 0, 1]
 }
 
 test "a week that's written by hand with the new names is matched by them" {
-  expect same_screens(renumbered().screens, cinema().screens, :last_week) == [2, 0, 1]
+  expect same_screens(renumbered().screens, cinema().screens, :last_week) == [none, 0, 1]
   expect same_screens(renumbered().screens, screens_named(["Sala 1", "Sala 2"]), :next_week)
     == [0, 1]
 }
@@ -60,7 +60,7 @@ test "a list of screens that's edited by hand goes by its names" {
 
   expect same_screens(week.screens, cinema().screens, :last_week) == [0, 1, 2]
   expect same_screens(week.screens, renumbered().screens, :next_week) == [0, 1]
-  expect same_screens(renumbered().screens, week.screens, :last_week) == [0, 1, 4]
+  expect same_screens(renumbered().screens, week.screens, :last_week) == [0, 1, none]
 }
 
 test "a change of seats keeps a screen's record, and adds none" {
@@ -76,5 +76,5 @@ test "an id that has been saved still names its screen in an older file" {
       + `"identity": {"name": "IMAX", "id": 773209710}}]}`
   )
 
-  expect same_screens(saved.screens, cinema().screens, :last_week) == [1, 2, 0]
+  expect same_screens(saved.screens, cinema().screens, :last_week) == [none, none, 0]
 }

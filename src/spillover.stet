@@ -38,6 +38,9 @@ pub spec fn days_to(side: Side) -> Int {
   if side == :last_week { -7 } else { 7 }
 }
 
+// All of a neighbor's showings, by our minutes and screens. One on a screen that we don't have
+// still needs a crew and the lobby. Each such screen gets its own number, past the end of ours, so
+// that it isn't taken for one of ours or for another of theirs.
 pub fn seen_from(screens: [Screen], other: Week, side: Side) -> List<Slot> {
   spec theirs = timeline.slots_of(other)
   claim result.size == other.showings.size
@@ -46,13 +49,15 @@ pub fn seen_from(screens: [Screen], other: Week, side: Side) -> List<Slot> {
       and result[i].end == theirs[i].end + days_to(side) * 24 * 60
       and result[i].cleaning_minutes == theirs[i].cleaning_minutes
       and result[i].people == theirs[i].people
-      and result[i].screen == same_screens(screens, other.screens, side)[theirs[i].screen]
+      and result[i].screen
+        == (same_screens(screens, other.screens, side)[theirs[i].screen]
+          else (screens.size + theirs[i].screen))
   }
 
   ours = same_screens(screens, other.screens, side)
   timeline.slots_of(other).map(slot => Slot {
     ..slot,
-    screen: ours[slot.screen],
+    screen: ours[slot.screen] else (screens.size + slot.screen),
     start: slot.start + side.offset * minutes_per_week,
     end: slot.end + side.offset * minutes_per_week,
   })

@@ -1,5 +1,7 @@
 import ./desk { Desk }
-import ./helpers { Booking, booked, cinema, cinema_with, first_date, premieres_by_hand, showing }
+import ./helpers {
+  Booking, booked, cinema, cinema_with, first_date, premieres_by_hand, salas, showing,
+}
 import ./keystrokes { fill_keys }
 import ./listings
 import ./plan { Plan }
@@ -18,6 +20,11 @@ test "the longest showing that there can be reaches across from Monday, or to Su
   next = cinema_with([showing(0, "06:00"), showing(1, "05:58", day: 2)])
   expect Plan.new(next, Neighbors { last_week: long }).flagged() == [0, 1]
   expect Plan.new(long, Neighbors { next_week: next }).flagged() == [0, 1]
+}
+
+test "each screen that only another week has is kept apart from all the others" {
+  other = cinema_with([0, 1, 2].map(screen => showing(screen, "12:00")))
+  expect seen_from(salas(1), other, each(Side.all)).map(slot => slot.screen) == [0, 2, 3]
 }
 
 test "a clash with another week says which, on either side" {
