@@ -2,13 +2,13 @@
 import ./calendar { Day, Thursday, Time, days_per_week }
 import ./entry { Subject }
 import ./fill { Request }
-import ./form { Form, Label }
+import ./form { Form, Invalid, Label }
 import ./identity
 import ./neighbors { Neighbors }
 import ./plan { Plan }
 import ./promises
 import ./suggest { Advice }
-import ./week { Showing, Week, is_moved, is_removed }
+import ./week { Film, House, Screen, Showing, Week, is_moved, is_removed }
 import ./wording
 import ./workable { step_minutes }
 
@@ -186,7 +186,7 @@ fn App.open(edit self, subject: Subject) {
 
 pub fn App.edit_house(edit self) { @open(:house) }
 
-pub fn App.copy_day(edit self) { @open(:copy_day(@place.day)) }
+pub fn App.open_copy(edit self) { @open(:copy_day(@place.day)) }
 
 pub fn App.add(edit self) {
   match @place.tab {
@@ -242,29 +242,6 @@ fn App.likely_fill(self, film: Size) -> Request {
     last_start: week.house.last_start,
     amount: :owed,
   }
-}
-
-fn App.fill(edit self, request: Request) {
-  require request.film < @plan.week.films.size and request.screen < @plan.week.screens.size
-
-  claim fill.only_adds(old @plan.week, @plan.week, request)
-  claim fill.is_harmless(old @plan, @plan)
-  claim if request.amount == :owed { fill.stays_within_promise(old @plan, @plan, request) }
-
-  // It's one change, so one undo takes it all back, and there's none to undo if nothing was added.
-  claim if @plan.week.showings.size == old @plan.week.showings.size {
-    @past == old @past
-  } else {
-    @past.size == old @past.size + 1 and @past[@past.size - 1].0 == old @plan.week
-  }
-
-  first_new = @plan.week.showings.size
-  @change_to(fill.filled(@plan, request).week)
-  added = List.filled_by(@plan.week.showings.size - first_new, at => first_new + at)
-  if added.min_by(index => @plan.slots[index].start) is some(earliest) { @go_to_showing(earliest) }
-  @say(
-    wording.fill_outcome(@plan, request, added.size, @flagged.count(index => index >= first_new))
-  )
 }
 
 // The thing that the cursor is on.
@@ -360,25 +337,95 @@ pub fn App.go_to_next_flag(edit self) {
 
 // Closes the dialog and makes its change, or else says why not, and returns any field that's wrong.
 pub fn App.submit(edit self) -> Label? {
-  edit dialog = @dialog else return none
-  var week = copy @plan.week
-  request = entry.apply(edit week, @plan.neighbors, dialog.subject, dialog.form) catch invalid {
-    dialog.error = invalid.message
+  dialog = try @dialog.take()
+  @apply(dialog.subject, dialog.form) catch invalid {
+    @dialog = Dialog { ..dialog, error: invalid.message }
     return invalid.label
   }
 
-  subject = copy dialog.subject
-  is_changed = week != @plan.week
-  @dialog = none
-  if request is some(wanted) { @fill(wanted) } else { @change_to(week) }
+  none
+}
+
+// If this fails, nothing has changed.
+fn App.apply(edit self, subject: Subject, form: Form) {
   match subject {
-    :screen(index) => @go_to(Place { ..@place, screen: index else @plan.week.screens.size - 1 })
-    :film(index) => @go_to(Place { ..@place, film: index else @plan.week.films.size - 1 })
-    :showing(index, _) => @go_to_showing(index else @plan.week.showings.size - 1)
-    :copy_day(_) if is_changed => @say("Copied. Press u to undo.")
-    :copy_day(_) => @say("Nothing changed, since the showings were the same.")
-    :house | :fill(_) => {}
+    :screen(index) => @put_screen(index, entry.read_screen(form, @plan.week, index))
+    :film(index) => @put_film(index, entry.read_film(form, @plan.week, index))
+    :showing(index, _) => @put_showing(index, entry.read_showing(form))
+    :house => @put_house(entry.read_house(form))
+    :copy_day(from) => @copy_day(from, entry.read_copy(form, from))
+    :fill(_) => @fill(entry.read_fill(form))
+  }
+}
+
+// This and the next two replace what's at a position, or add one if that's none, and go to it.
+fn App.put_screen(edit self, index: Size?, screen: Screen) {
+  var week = copy @plan.week
+  if index is some(at) {
+    identity.change_screen(edit week, @plan.neighbors, at, screen)
+  } else {
+    identity.add_screen(edit week, @plan.neighbors, screen)
   }
 
-  none
+  @change_to(week)
+  @go_to(Place { ..@place, screen: index else @plan.week.screens.size - 1 })
+}
+
+fn App.put_film(edit self, index: Size?, take film: Film) {
+  var week = copy @plan.week
+  if index is some(at) { week.change_film(at, film) } else { week.add_film(film) }
+  @change_to(week)
+  @go_to(Place { ..@place, film: index else @plan.week.films.size - 1 })
+}
+
+fn App.put_showing(edit self, index: Size?, showing: Showing) {
+  var week = copy @plan.week
+  {
+    if index is some(at) { week.change_showing(at, showing) } else { week.add_showing(showing) }
+  } catch refusal {
+    fail Invalid { label: :start, message: refusal.message }
+  }
+
+  @change_to(week)
+  @go_to_showing(index else @plan.week.showings.size - 1)
+}
+
+fn App.put_house(edit self, house: House) {
+  var week = copy @plan.week
+  week.house = house
+  @change_to(week)
+}
+
+fn App.copy_day(edit self, from: Day, targets: [Day]) {
+  var week = copy @plan.week
+  for day in targets { week.copy_day(from, day) }
+  if week == @plan.week {
+    return @say("Nothing changed, since the showings were the same.")
+  }
+
+  @change_to(week)
+  @say("Copied. Press u to undo.")
+}
+
+fn App.fill(edit self, request: Request) {
+  require request.film < @plan.week.films.size and request.screen < @plan.week.screens.size
+
+  claim fill.only_adds(old @plan.week, @plan.week, request)
+  claim fill.is_harmless(old @plan, @plan)
+  claim if request.amount == :owed { fill.stays_within_promise(old @plan, @plan, request) }
+
+  // It's one change, so one undo takes it all back, and there's none to undo if nothing was added.
+  claim if @plan.week.showings.size == old @plan.week.showings.size {
+    @past == old @past
+  } else {
+    @past.size == old @past.size + 1 and @past[@past.size - 1].0 == old @plan.week
+  }
+
+  first_new = @plan.week.showings.size
+  @change_to(fill.filled(@plan, request).week)
+  added = List.filled_by(@plan.week.showings.size - first_new, at => first_new + at)
+  if added.min_by(index => @plan.slots[index].start) is some(earliest) { @go_to_showing(earliest) }
+  @say(
+    wording.fill_outcome(@plan, request, added.size, @flagged.count(index => index >= first_new))
+  )
 }

@@ -1,9 +1,7 @@
-// The forms with which a manager enters a week, and what each one changes.
+// The forms with which a manager enters a week, and how each one is read. App makes the change.
 import ./calendar { Day, Thursday, Time, clock_text, days_per_week, minutes_per_day }
 import ./fill { Amount, Request }
 import ./form { Form, Invalid, Label, choice, value, words }
-import ./identity
-import ./neighbors { Neighbors }
 import ./week { Film, House, Promise, Screen, Showing, Version, Week, max_count }
 
 // What a form is about. A position is none for something that's being added. A showing's or a
@@ -27,21 +25,6 @@ pub fn form_for(week: Week, first_date: Thursday, subject: Subject) -> Form {
   }
 }
 
-// If this fails, the week is as it was. A fill takes more than the week to work out, so it's
-// returned for the caller to make.
-pub fn apply(edit week: Week, neighbors: Neighbors, subject: Subject, form: Form) -> Request? {
-  match subject {
-    :screen(index) => apply_screen(edit week, neighbors, index, form)
-    :film(index) => apply_film(edit week, index, form)
-    :showing(index, _) => apply_showing(edit week, index, form)
-    :house => week.house = read_house(form)
-    :copy_day(day) => apply_copy(edit week, day, form)
-    :fill(_) => return read_fill(form)
-  }
-
-  none
-}
-
 fn screen_form(week: Week, index: Size?) -> Form {
   screen = if index is some(at) {
     week.screens[at]
@@ -59,17 +42,11 @@ fn screen_form(week: Week, index: Size?) -> Form {
   }
 }
 
-fn apply_screen(edit week: Week, neighbors: Neighbors, index: Size?, form: Form) {
-  screen = Screen {
+pub fn read_screen(form: Form, week: Week, index: Size?) -> Screen {
+  Screen {
     name: form.name(:name, other_names(week.screens.map(each => each.name), index)),
     seats: form.number(:seats, 1, max_count),
     cleaning_minutes: form.number(:cleaning, 1, minutes_per_day),
-  }
-
-  if index is some(at) {
-    identity.change_screen(edit week, neighbors, at, screen)
-  } else {
-    identity.add_screen(edit week, neighbors, screen)
   }
 }
 
@@ -88,8 +65,8 @@ fn film_form(week: Week, index: Size?) -> Form {
   }
 }
 
-fn apply_film(edit week: Week, index: Size?, form: Form) {
-  film = Film {
+pub fn read_film(form: Form, week: Week, index: Size?) -> Film {
+  Film {
     title: form.name(:title, other_names(week.films.map(each => each.title), index)),
     minutes: form.number(:length, 1, minutes_per_day),
     promise: Promise {
@@ -98,8 +75,6 @@ fn apply_film(edit week: Week, index: Size?, form: Form) {
       spanish: form.number(:spanish, 0, max_count),
     },
   }
-
-  if index is some(at) { week.change_film(at, film) } else { week.add_film(film) }
 }
 
 fn showing_form(week: Week, first_date: Thursday, index: Size?, showing: Showing) -> Form {
@@ -120,20 +95,14 @@ fn day_names(first_date: Thursday) -> List<Text> {
   List.filled_by(days_per_week, day => calendar.long_date(calendar.business_date(first_date, day)))
 }
 
-fn apply_showing(edit week: Week, index: Size?, form: Form) {
-  showing = Showing {
+pub fn read_showing(form: Form) -> Showing {
+  Showing {
     start: form.time(:start),
     film: form.chosen(:film),
     version: Version.all[form.chosen(:version)],
     percent_full: form.number(:percent_full, 1, 100),
     screen: form.chosen(:screen),
     day: form.chosen(:day),
-  }
-
-  {
-    if index is some(at) { week.change_showing(at, showing) } else { week.add_showing(showing) }
-  } catch refusal {
-    fail Invalid { label: :start, message: refusal.message }
   }
 }
 
@@ -163,7 +132,7 @@ fn read_hours(form: Form, first: Label, last: Label) -> (Time, Time) {
   (first_start, last_start)
 }
 
-fn read_house(form: Form) -> House {
+pub fn read_house(form: Form) -> House {
   (first_start, last_start) = read_hours(form, :first_start, :last_start)
   House {
     trailer_minutes: form.number(:trailers, 0, minutes_per_day),
@@ -186,11 +155,10 @@ fn other_days(day: Day) -> List<Day> {
   List.filled_by(days_per_week - 1, step => (day + step + 1) % days_per_week)
 }
 
-fn apply_copy(edit week: Week, from: Day, form: Form) {
-  (targets, chosen) = (other_days(from), form.chosen(:target))
-  for position, day in targets {
-    if chosen == position or chosen == targets.size { week.copy_day(from, day) }
-  }
+// The days to replace with a copy of that one.
+pub fn read_copy(form: Form, from: Day) -> List<Day> {
+  (days, chosen) = (other_days(from), form.chosen(:target))
+  if chosen == days.size { days } else { [days[chosen]] }
 }
 
 fn fill_form(week: Week, first_date: Thursday, request: Request) -> Form {
@@ -210,7 +178,7 @@ fn fill_form(week: Week, first_date: Thursday, request: Request) -> Form {
   }
 }
 
-fn read_fill(form: Form) -> Request {
+pub fn read_fill(form: Form) -> Request {
   percent_full = form.number(:percent_full, 1, 100)
   (first_day, last_day) = (form.chosen(:first_day), form.chosen(:last_day))
   if first_day > last_day {

@@ -30,7 +30,7 @@ pub fn show(edit app: App) {
   if ui.is_pressed(:right) { app.move_cursor(1, 0) }
   if ui.is_pressed(:char('+')) { app.nudge(1) }
   if ui.is_pressed(:char('-')) { app.nudge(-1) }
-  if ui.is_pressed(:char('c')) { app.copy_day() }
+  if ui.is_pressed(:char('c')) { app.open_copy() }
   if ui.is_pressed(:char('s')) { app.take_suggestion() }
 }
 
