@@ -184,17 +184,23 @@ fn App.open(edit self, subject: Subject) {
   @dialog = Dialog { subject, form: entry.form_for(@plan.week, @first_date, subject) }
 }
 
-pub fn App.edit_house(edit self) { @open(:house) }
+pub fn App.open_house(edit self) { @open(:house) }
 
 pub fn App.open_copy(edit self) { @open(:copy_day(@place.day)) }
 
-pub fn App.add(edit self) {
+// Why the week can't have a showing yet, with the key to press from this tab.
+fn why_no_showings(week: Week, tab: Tab) -> Text? {
+  if week.screens.is_empty() { return "Add a screen first: press 3." }
+  if not week.films.is_empty() { return none }
+  "Add a film first: press {if tab == :films { "a" } else { "2" }}."
+}
+
+pub fn App.open_new(edit self) {
   match @place.tab {
     :films => @open(:film(none))
     :screens => @open(:screen(none))
     :crews => {}
-    :grid if @plan.week.screens.is_empty() => @say("Add a screen first: press 3.")
-    :grid if @plan.week.films.is_empty() => @say("Add a film first: press 2.")
+    :grid if why_no_showings(@plan.week, @place.tab) is some(refusal) => @say(refusal)
     :grid => @open(:showing(none, @likely_showing()))
   }
 }
@@ -221,9 +227,7 @@ fn App.likely_showing(self) -> Showing {
 pub fn App.open_fill(edit self) {
   match @place.tab {
     :screens | :crews => {}
-    :grid | :films if @plan.week.screens.is_empty() => @say("Add a screen first: press 3.")
-    :grid if @plan.week.films.is_empty() => @say("Add a film first: press 2.")
-    :films if @plan.week.films.is_empty() => @say("Add a film first: press a.")
+    :grid | :films if why_no_showings(@plan.week, @place.tab) is some(refusal) => @say(refusal)
     :grid => @open(:fill(@likely_fill(promises.first_owed_film(@plan) else 0)))
     :films => @open(:fill(@likely_fill(@place.film)))
   }
@@ -254,7 +258,7 @@ fn App.selection(self) -> Subject? {
   }
 }
 
-pub fn App.edit_selection(edit self) { @open(@selection() else return @add()) }
+pub fn App.open_selection(edit self) { @open(@selection() else return @open_new()) }
 
 pub fn App.delete_selection(edit self) {
   claim if (old @place).tab == :grid and (old self).selected_showing() is some(index) {

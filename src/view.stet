@@ -33,11 +33,11 @@ pub fn show(edit app: App) {
   }
 
   status_line(app)
-  if ui.is_pressed(:char('a')) { app.add() }
-  if ui.is_pressed(:char('e')) or ui.is_pressed(:enter) { app.edit_selection() }
+  if ui.is_pressed(:char('a')) { app.open_new() }
+  if ui.is_pressed(:char('e')) or ui.is_pressed(:enter) { app.open_selection() }
   if ui.is_pressed(:char('d')) or ui.is_pressed(:delete) { app.delete_selection() }
   if ui.is_pressed(:char('f')) { app.open_fill() }
-  if ui.is_pressed(:char('h')) { app.edit_house() }
+  if ui.is_pressed(:char('h')) { app.open_house() }
   if ui.is_pressed(:char('n')) { app.go_to_next_flag() }
   if ui.is_pressed(:char('u')) { app.undo() }
   if ui.is_pressed(:char('?')) { app.is_showing_help = true }
