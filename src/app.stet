@@ -6,6 +6,7 @@ import ./form { Form, Invalid, Label }
 import ./identity
 import ./neighbors { Neighbors }
 import ./plan { Plan }
+import ./premieres
 import ./promises
 import ./suggest { Advice }
 import ./week { Film, House, Screen, Showing, Week, is_moved, is_removed }
@@ -63,7 +64,7 @@ pub type App {
   // No change but an undo costs a premiere without counting it.
   claim every pub method except [undo] {
     @plan.week == old @plan.week
-      or @lost_premieres == promises.lost_premieres(old @plan.week, @plan.week)
+      or @lost_premieres == premieres.lost_by_change(old @plan.week, @plan.week)
   }
 
 pub fn App.new(first_date: Thursday, take week: Week, take neighbors: Neighbors) -> App {
@@ -147,7 +148,7 @@ fn App.change_to(edit self, take week: Week) {
   }
 
   if week == @plan.week { return }
-  @lost_premieres = promises.lost_premieres(@plan.week, week)
+  @lost_premieres = premieres.lost_by_change(@plan.week, week)
   @past.push((Frozen.of(@plan.week), @place))
   @restore(week, @place)
 }

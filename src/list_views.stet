@@ -6,6 +6,7 @@ import ./calendar { clock_text }
 import ./load
 import ./names
 import ./plan { Plan }
+import ./premieres
 import ./promises
 import ./styles
 import ./week { Version }
@@ -43,8 +44,11 @@ pub fn films(edit app: App) {
     },
   )
 
-  premieres = Version.all.sum(version => promises.premieres(app.plan, selected, version))
-  if premieres > 0 { ui.label(wording.premieres(app.first_date, premieres)) }
+  included = Version.all.sum(version => premieres.from_last_week(app.plan, selected, version))
+  if included > 0 {
+    ui.label(wording.premieres_included(app.first_date, included))
+  }
+
   if selected != app.place.film { app.go_to(Place { ..app.place, film: selected }) }
 }
 

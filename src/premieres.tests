@@ -151,7 +151,7 @@ test "the line about premieres stays in sight under a long list of films" {
 test "the line's Wednesday is the day before the week, in any year" {
   (date, text) = each(("2026-01-01", "Wed 31 Dec"), ("0001-01-04", "Wed 3 Jan"))
   thursday = Date.parse(date) else panic("that's a date")
-  expect wording.premieres(thursday, 1) == "Includes 1 premiere from {text}."
+  expect wording.premieres_included(thursday, 1) == "Includes 1 premiere from {text}."
 }
 
 // The warning in their own week, when a change costs some.

@@ -94,7 +94,7 @@ table key_hints(tab: Tab) -> Str {
 fn status_line(app: App) {
   if not app.save_problem.is_empty() { ui.text(app.save_problem, style: styles.alarm) }
   if app.lost_premieres > 0 {
-    notice_with_warning(app.notice, wording.lost_premieres(app.lost_premieres))
+    notice_with_warning(app.notice, wording.premiere_warning(app.lost_premieres))
   } else if app.notice.is_empty() {
     ui.label(key_hints(app.place.tab), style: styles.muted)
   } else {

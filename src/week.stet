@@ -22,6 +22,14 @@ pub table Version | code: Str | title: Str {
 // How many showings in each version the distributor was promised.
 pub data Promise { dubbed: Count = 0, subtitled: Count = 0, spanish: Count = 0 }
 
+pub fn Promise.in_version(self, version: Version) -> Size {
+  match version {
+    :dubbed => @dubbed
+    :subtitled => @subtitled
+    :spanish => @spanish
+  }
+}
+
 pub data Film { title: Name, minutes: Length, promise: Promise = Promise {} }
 pub type ScreenId = u32
 
@@ -268,6 +276,10 @@ pub fn Week.copy_day(edit self, from: Day, to: Day) {
 
     @add_showing(showing) catch _ { panic("no two of one day's showings start together") }
   }
+}
+
+pub fn Week.count_showings(self, film: Size, version: Version) -> Size {
+  @showings.count(showing => showing.film == film and showing.version == version)
 }
 
 // The positions of one screen's showings on one business day, earliest first.

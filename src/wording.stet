@@ -96,12 +96,12 @@ pub fn advice(plan: Plan, index: Size, found: Advice) -> Text {
 }
 
 // Such as "Includes 2 premieres from Wed 13 Jan."
-pub fn premieres(first_date: Thursday, count: Int) -> Text {
+pub fn premieres_included(first_date: Thursday, count: Int) -> Text {
   wednesday = first_date.plus_days(-1) else panic("a week isn't at the calendar's start")
   "Includes {count.with_noun("premiere", "premieres")} from {calendar.long_date(wednesday)}."
 }
 
-pub fn lost_premieres(count: Int) -> Text {
+pub fn premiere_warning(count: Int) -> Text {
   "Careful: {count.with_noun("premiere no longer counts", "premieres no longer count")}."
 }
 
