@@ -61,8 +61,8 @@ pub type App {
   // No change to this week loses sight of the weeks before and after.
   claim every method { @plan.neighbors == old @plan.neighbors }
 
-  // No change but an undo costs a premiere without counting it.
-  claim every pub method except [undo] {
+  // No change but an undo costs a premiere without counting it. `restore` is only a part of one.
+  claim every method except [undo, restore] {
     @plan.week == old @plan.week
       or @lost_premieres == premieres.lost_by_change(old @plan.week, @plan.week)
   }
