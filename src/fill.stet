@@ -2,13 +2,11 @@
 import ./calendar { Day, Time }
 import ./clashes { stay_apart }
 import ./crews { Cleaning }
-import ./identity
 import ./lobby { headcount }
 import ./neighbors { Side }
 import ./plan { Plan }
 import ./promises
 import ./spillover
-import ./suggest { turnaround }
 import ./timeline { Slot }
 import ./week { Percent, Showing, Version, Week, same_cinema }
 import ./workable { is_workable, step_minutes }
@@ -313,31 +311,16 @@ pub proof fn it_flags_nothing_else(before: Plan, after: Plan, index: Size) {
 
 // A new showing leaves time to clean between it and any on its screen in the week before or after.
 pub proof fn it_allows_for_neighbors(before: Plan, after: Plan, index: Size, side: Side, at: Size) {
-  spec other = if side == :last_week {
-    after.neighbors.last_week
-  } else {
-    after.neighbors.next_week
-  }
-
-  require is_harmless(before, after) and is_new(before, after, index) and at < other.showings.size
-  require identity.same_screens(after.week.screens, other.screens, side)[other.showings[at].screen]
-    == after.week.showings[index].screen
+  require is_harmless(before, after) and is_new(before, after, index)
 
   spec ours = after.week.showings[index]
-  spec theirs = other.showings[at]
-  spec gap =
-    ((spillover.days_to(side) + theirs.day - ours.day) * 24 * 60) + theirs.start - ours.start
+
+  require spillover.is_on_screen(after.week, after.neighbors, side, at, ours.screen)
+
   claim if spillover.slots(after.week, after.neighbors) returns _ {
-    gap >= turnaround(after.week, ours) or -gap >= turnaround(other, theirs)
+    spillover.leaves_time(after.week, ours, after.neighbors, side, at)
   }
 
-  spec seen = spillover.seen_from(after.week.screens, other, side)[at]
-  spec around = spillover.slots(after.week, after.neighbors)
-  prove timeline.describes(timeline.slots_of(other)[at], theirs, other)
-  prove timeline.describes(after.slots[index], ours, after.week)
-  if around.find(seen) is some(position) {
-    spec found = after.week.showings.size + position
-    prove after.slots[found] == seen
-    prove stay_apart(after.slots, after.rota, index, found)
-  }
+  prove after.slots[index] == timeline.slot_of(after.week, ours)
+  spillover.slots_are_enough(after.week, ours, after.neighbors, side, at)
 }

@@ -9,3 +9,7 @@ pub table Side | offset: Int {
   last_week    | -1
   next_week    | 1
 }
+
+pub spec fn Neighbors.on(self, side: Side) -> Week {
+  if side == :last_week { @last_week } else { @next_week }
+}

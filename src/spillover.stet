@@ -3,8 +3,8 @@
 import ./calendar { minutes_per_day, minutes_per_week }
 import ./identity { same_screens }
 import ./neighbors { Neighbors, Side }
-import ./timeline { Slot }
-import ./week { Screen, Week }
+import ./timeline { Slot, describes }
+import ./week { Screen, Showing, Week }
 
 // Those of their showings that come within a day of the week, on its timeline. No cleaning and no
 // wait in the lobby is longer than that, and the rest would slow down every suggestion.
@@ -34,7 +34,7 @@ fn latest_close(week: Week) -> Int {
 }
 
 // From the open week's first day to that neighbor's.
-pub spec fn days_to(side: Side) -> Int {
+spec fn days_to(side: Side) -> Int {
   if side == :last_week { -7 } else { 7 }
 }
 
@@ -61,4 +61,66 @@ pub fn seen_from(screens: [Screen], other: Week, side: Side) -> List<Slot> {
     start: slot.start + side.offset * minutes_per_week,
     end: slot.end + side.offset * minutes_per_week,
   })
+}
+
+// From a showing's start until its screen could be clean.
+spec fn turnaround(week: Week, showing: Showing) -> Int {
+  week.house.trailer_minutes
+    + week.films[showing.film].minutes
+    + week.screens[showing.screen].cleaning_minutes
+}
+
+// That neighbor has a showing at this position, and it's on this screen of ours.
+pub spec fn is_on_screen(
+  week: Week,
+  neighbors: Neighbors,
+  side: Side,
+  at: Size,
+  screen: Size,
+) -> Bool {
+  other = neighbors.on(side)
+  at < other.showings.size
+    and same_screens(week.screens, other.screens, side)[other.showings[at].screen] == screen
+}
+
+// Whichever starts first, ours or that neighbor's, there's time for it to end and be cleaned after.
+pub spec fn leaves_time(
+  week: Week,
+  ours: Showing,
+  neighbors: Neighbors,
+  side: Side,
+  at: Size,
+) -> Bool {
+  other = neighbors.on(side)
+  theirs = other.showings[at]
+  gap = ((days_to(side) + theirs.day - ours.day) * 24 * 60) + theirs.start - ours.start
+  gap >= turnaround(week, ours) or -gap >= turnaround(other, theirs)
+}
+
+// A showing that's clear of the neighbors' slots on the timeline leaves time for any of their
+// showings on its screen, even one that was too far off to get a slot.
+pub proof fn slots_are_enough(
+  week: Week,
+  ours: Showing,
+  neighbors: Neighbors,
+  side: Side,
+  at: Size,
+) {
+  require ours.film < week.films.size and ours.screen < week.screens.size
+  require is_on_screen(week, neighbors, side, at, ours.screen)
+
+  spec slot = timeline.slot_of(week, ours)
+
+  require every theirs in slots(week, neighbors) {
+    theirs.screen != slot.screen
+      or slot.end + slot.cleaning_minutes <= theirs.start
+      or theirs.end + theirs.cleaning_minutes <= slot.start
+  }
+
+  claim leaves_time(week, ours, neighbors, side, at)
+
+  spec other = neighbors.on(side)
+  spec seen = seen_from(week.screens, other, side)[at]
+  prove describes(timeline.slots_of(other)[at], other.showings[at], other)
+  prove seen.screen == slot.screen
 }

@@ -3,7 +3,6 @@ import ./calendar { Time }
 import ./clashes { stay_apart }
 import ./crews { Cleaning }
 import ./lobby
-import ./identity
 import ./neighbors { Side }
 import ./plan { Plan }
 import ./spillover
@@ -177,37 +176,20 @@ pub proof fn taking_it_is_safe(before: Plan, after: Plan, index: Size, start: Ti
 
 // It leaves time to clean between this showing and any on its screen in the week before or after.
 pub proof fn it_allows_for_neighbors(plan: Plan, index: Size, start: Time, side: Side, at: Size) {
-  spec other = if side == :last_week { plan.neighbors.last_week } else { plan.neighbors.next_week }
-
   require index < plan.week.showings.size and nearest_start(plan, index) == some(start)
-  require at < other.showings.size
-  require identity.same_screens(plan.week.screens, other.screens, side)[other.showings[at].screen]
-    == plan.week.showings[index].screen
 
   spec ours = Showing { ..plan.week.showings[index], start }
-  spec theirs = other.showings[at]
-  spec gap = ((spillover.days_to(side) + theirs.day - ours.day) * 24 * 60) + theirs.start - start
+
+  require spillover.is_on_screen(plan.week, plan.neighbors, side, at, ours.screen)
+
   claim if spillover.slots(plan.week, plan.neighbors) returns _ {
-    gap >= turnaround(plan.week, ours) or -gap >= turnaround(other, theirs)
+    spillover.leaves_time(plan.week, ours, plan.neighbors, side, at)
   }
 
-  spec seen = spillover.seen_from(plan.week.screens, other, side)[at]
-  spec around = spillover.slots(plan.week, plan.neighbors)
   spec slots = moved(plan, index, start)
-  prove describes(timeline.slots_of(other)[at], theirs, other)
-  prove describes(slots[index], ours, plan.week)
-  if around.find(seen) is some(position) {
-    spec found = plan.week.showings.size + position
-    prove slots[found] == seen
-    prove stay_apart(slots, crews.assign(slots, plan.week.house.crews), index, found)
-  }
-}
-
-// From a showing's start until its screen could be clean.
-pub spec fn turnaround(week: Week, showing: Showing) -> Int {
-  week.house.trailer_minutes
-    + week.films[showing.film].minutes
-    + week.screens[showing.screen].cleaning_minutes
+  prove slots[index] == timeline.slot_of(plan.week, ours)
+  prove slots[plan.week.showings.size..] == spillover.slots(plan.week, plan.neighbors)
+  spillover.slots_are_enough(plan.week, ours, plan.neighbors, side, at)
 }
 
 // It doesn't put a flag on any showing that had none, whether for a clash or for the lobby.
