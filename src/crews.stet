@@ -6,6 +6,9 @@ import ./week { Capacity }
 // Crews are numbered from 0. The crew is free again at `until`.
 pub data Cleaning { crew: Size, from: Int, until: Int }
 
+// Holds a showing's place in a rota until it has been given a crew.
+pub const unassigned = Cleaning { crew: 0, from: 0, until: 0 }
+
 // One of the crews cleans for as long as the screen needs, once the film is over.
 pub spec fn cleans(cleaning: Cleaning, slot: Slot, crews: Int) -> Bool {
   cleaning.crew < crews
@@ -57,7 +60,7 @@ pub fn assign(slots: [Slot], crews: Capacity) -> List<Cleaning> {
   claim never panics
 
   needed_at = next_starts(slots)
-  var rota = List.filled(slots.size, Cleaning { crew: 0, from: 0, until: 0 })
+  var rota = List.filled(slots.size, unassigned)
   var free_at = List.filled(min(crews, slots.size), Int.min_value())
 
   // The film that ends first is last. Ties don't depend on the order in which showings were

@@ -1,7 +1,7 @@
 // Fills a screen with a film's showings, one at a time, each at the earliest start that's workable.
 import ./calendar { Day, Time }
 import ./clashes { stay_apart }
-import ./crews { Cleaning }
+import ./crews
 import ./lobby { headcount }
 import ./neighbors { Side }
 import ./plan { Plan }
@@ -143,7 +143,9 @@ fn works(plan: Plan, showing: Showing) -> Bool {
   index = plan.week.showings.size
   var slots = plan.slots, old_rota = plan.rota
   slots.insert(index, timeline.slot_of(plan.week, showing))
-  old_rota.insert(index, Cleaning { crew: 0, from: 0, until: 0 })
+
+  // The rota has to line up with the slots, though the new showing had no cleaning until now.
+  old_rota.insert(index, crews.unassigned)
   is_workable(plan.week.house, slots, index, old_rota)
 }
 
@@ -260,13 +262,13 @@ pub spec fn is_harmless(before: Plan, after: Plan) -> Bool {
     and every i in 0..after.slots.size { is_in_no_new_crowd(before, after, i) }
 }
 
-// A start is taken to be workable just when the week with that showing in it is none the worse.
+// A start is found to be workable just when the week with that showing in it is none the worse.
 proof fn works_if_harmless(before: Plan, after: Plan, showing: Showing) {
   require showing.film < before.week.films.size and showing.screen < before.week.screens.size
   require same_cinema(before.week, after.week) and after.neighbors == before.neighbors
   require after.week.showings == before.week.showings + [showing]
 
-  claim if works(before, showing) returns is_taken { is_taken == is_harmless(before, after) }
+  claim if works(before, showing) returns it_works { it_works == is_harmless(before, after) }
 
   spec index = before.week.showings.size
   spec slot = timeline.slot_of(before.week, showing)
