@@ -3,11 +3,11 @@ import extra/term_ui as ui
 import extra/tui { Frame, Style }
 import ./app { App }
 import ./clashes { Cause }
-import ./list_views
 import ./load_view
 import ./names
 import ./plan { Plan }
 import ./styles
+import ./widgets
 import ./wording
 
 const rows_per_screen = 2
@@ -17,7 +17,7 @@ const max_name_width = 14
 
 pub fn show(edit app: App) {
   if app.plan.week.screens.is_empty() {
-    return list_views.empty("Start with the screens (press 3), and then the films (press 2).")
+    return widgets.empty_tab("Start with the screens (press 3), and then the films (press 2).")
   }
 
   ui.canvas((edit frame) => draw_table(edit frame, app))

@@ -51,20 +51,3 @@ fn is_left_dirty(plan: Plan, index: Size) -> Bool {
 
   false
 }
-
-// Whether another audience is in before the cleaning after this showing is done, for any reason.
-pub fn is_too_late(plan: Plan, index: Size) -> Bool {
-  require index < plan.slots.size
-
-  // Any other cleaning finds its screen empty throughout.
-  claim result or every other in plan.slots {
-    other.screen != plan.slots[index].screen
-      or other.end <= plan.rota[index].from
-      or other.start >= plan.rota[index].until
-  }
-
-  (slot, cleaning) = (plan.slots[index], plan.rota[index])
-  plan.slots.any(other => {
-    other.screen == slot.screen and other.end > slot.end and other.start < cleaning.until
-  })
-}

@@ -8,6 +8,7 @@ import ./grid_view
 import ./help_view
 import ./list_views
 import ./promises
+import ./rounds_view
 import ./styles
 import ./wording
 
@@ -26,7 +27,7 @@ pub fn show(edit app: App) {
     }
     :crews => {
       day_bar(edit app)
-      list_views.crews(app)
+      rounds_view.show(app)
     }
     :films => list_views.films(edit app)
     :screens => list_views.screens(edit app)
