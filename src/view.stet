@@ -3,12 +3,13 @@ import extra/term_ui as ui
 import extra/tui { Style }
 import ./app { App, Place, Tab }
 import ./calendar
+import ./films_view
 import ./form_view
 import ./grid_view
 import ./help_view
-import ./list_views
 import ./promises
 import ./rounds_view
+import ./screens_view
 import ./styles
 import ./wording
 
@@ -29,8 +30,8 @@ pub fn show(edit app: App) {
       day_bar(edit app)
       rounds_view.show(app)
     }
-    :films => list_views.films(edit app)
-    :screens => list_views.screens(edit app)
+    :films => films_view.show(edit app)
+    :screens => screens_view.show(edit app)
   }
 
   status_line(app)

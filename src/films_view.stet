@@ -1,4 +1,4 @@
-// The films tab and the screens tab, which are tables with a row for each.
+// The films tab: a table of the films and their promises, and a line about any premieres.
 import extra/term_ui as ui
 import ./app { App, Place }
 import ./plan { Plan }
@@ -18,7 +18,7 @@ const film_columns = [
   ui.TableColumn { title: "Promise", width: :fixed(10), align: :right },
 ]
 
-pub fn films(edit app: App) {
+pub fn show(edit app: App) {
   week = app.plan.week
   if week.films.is_empty() {
     return widgets.empty_tab("No films yet. Press a to add one.")
@@ -57,38 +57,4 @@ fn progress_cell(plan: Plan, film: Size, version: Version) {
   if progress.shown == 0 and progress.promised == 0 { return ui.label("-", align: :right) }
   style = if progress.missing() > 0 { styles.caution } else { styles.good }
   ui.label("{progress.shown}/{progress.promised}", style: style, align: :right)
-}
-
-const screen_columns = [
-  ui.TableColumn { title: "Screen", width: :fixed(24) },
-  ui.TableColumn { title: "Seats", width: :fixed(6), align: :right },
-  ui.TableColumn { title: "Cleaning", width: :fixed(10), align: :right },
-  ui.TableColumn { title: "Showings", width: :fixed(10), align: :right },
-]
-
-pub fn screens(edit app: App) {
-  week = app.plan.week
-  if week.screens.is_empty() {
-    return widgets.empty_tab("No screens yet. Press a to add one.")
-  }
-
-  selected = ui.table_list(
-    "screens",
-    screen_columns,
-    week.screens.size,
-    app.place.screen,
-    (row, column) => {
-      screen = week.screens[row]
-      text = match column {
-        0 => return widgets.name_cell(screen.name)
-        1 => "{screen.seats}"
-        2 => "{screen.cleaning_minutes} min"
-        else => "{week.showings.count(showing => showing.screen == row)}"
-      }
-
-      ui.label(text, align: screen_columns[column].align)
-    },
-  )
-
-  if selected != app.place.screen { app.go_to(Place { ..app.place, screen: selected }) }
 }
