@@ -1,9 +1,9 @@
 // The table of one business day's showings, with a row for each screen.
 import extra/term_ui as ui
 import extra/tui { Frame, Style }
+import ./activity_view
 import ./app { App }
 import ./clashes { Cause }
-import ./load_view
 import ./names
 import ./plan { Plan }
 import ./styles
@@ -21,7 +21,7 @@ pub fn show(edit app: App) {
   }
 
   ui.canvas((edit frame) => draw_table(edit frame, app))
-  load_view.show(app)
+  activity_view.show(app)
   ui.column(height: :fixed(5), () => details(app))
 
   if ui.is_pressed(:up) { app.move_cursor(0, -1) }

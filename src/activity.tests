@@ -12,11 +12,11 @@ test "crews are short only while a wait makes a showing late" {
   var week = cinema_with([showing(0, "12:00"), showing(0, "14:20"), showing(1, "12:00")])
   week.house.crews = 1
   expect during(Plan.new(week), at("14:00"), at("14:40"))
-    == Load { people: 100, busy_crews: 1, is_short_of_crews: false }
+    == Activity { people: 100, busy_crews: 1, is_short_of_crews: false }
 
   week.add_showing(showing(1, "14:30"))
   expect during(Plan.new(week), at("14:15"), at("14:20"))
-    == Load { people: 200, busy_crews: 1, is_short_of_crews: true }
+    == Activity { people: 200, busy_crews: 1, is_short_of_crews: true }
   expect not during(Plan.new(week), at("14:20"), at("14:40")).is_short_of_crews
 }
 

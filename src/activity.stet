@@ -20,9 +20,9 @@ pub fn working_hours(plan: Plan, day: Day) -> (Int, Int) {
 }
 
 // The worst of a stretch of time. Crews are short if a screen waits for one, and then isn't ready.
-pub data Load { people: Int, busy_crews: Int, is_short_of_crews: Bool }
+pub data Activity { people: Int, busy_crews: Int, is_short_of_crews: Bool }
 
-pub fn during(plan: Plan, from: Int, until: Int) -> Load {
+pub fn during(plan: Plan, from: Int, until: Int) -> Activity {
   cleanings = plan.rota.filter(each => each.from < until and from < each.until)
   var busy_crews = 0, is_short_of_crews = false
   for minute in from..until {
@@ -38,7 +38,7 @@ pub fn during(plan: Plan, from: Int, until: Int) -> Load {
   }
 
   people = lobby.peak(plan.slots, plan.week.house.arrival_minutes, from, until)
-  Load { people, busy_crews, is_short_of_crews }
+  Activity { people, busy_crews, is_short_of_crews }
 }
 
 // Whether a later showing on this one's screen would be on time but for the wait for a crew.

@@ -2,9 +2,9 @@
 // below them is heavier while the selected showing plays.
 import extra/term_ui as ui
 import extra/tui { Frame, Style }
+import ./activity { Activity }
 import ./app { App }
 import ./calendar
-import ./load { Load }
 import ./styles
 
 const label_width = 6
@@ -18,7 +18,7 @@ pub fn show(app: App) {
 }
 
 fn draw(edit frame: Frame, app: App) {
-  (from, until) = load.working_hours(app.plan, app.place.day)
+  (from, until) = activity.working_hours(app.plan, app.place.day)
   scale = scales.first_where(each => each * (frame.columns - label_width) >= until - from) else 60
   hours_per_label = (3 * scale).ceil_div(60)
   selected = app.selected_showing().map(index => app.plan.slots[index])
@@ -36,7 +36,7 @@ fn draw(edit frame: Frame, app: App) {
       frame.put(column, 3, "━", Style { color: :cyan })
     }
 
-    found = load.during(app.plan, minute, minute + scale)
+    found = activity.during(app.plan, minute, minute + scale)
     (bar, bar_style) = lobby_mark(found, app.plan.week.house.lobby_capacity)
     frame.put(column, 1, bar, bar_style)
     (digit, digit_style) = crew_mark(found, app.plan.week.house.crews)
@@ -44,12 +44,12 @@ fn draw(edit frame: Frame, app: App) {
   }
 }
 
-fn lobby_mark(found: Load, capacity: Int) -> (Str, Style) {
+fn lobby_mark(found: Activity, capacity: Int) -> (Str, Style) {
   if found.people > capacity { return ("!", styles.alarm) }
   (bars[(found.people * (bars.size - 1)).ceil_div(capacity)], styles.good)
 }
 
-fn crew_mark(found: Load, crews: Int) -> (Text, Style) {
+fn crew_mark(found: Activity, crews: Int) -> (Text, Style) {
   if found.is_short_of_crews { return ("!", styles.alarm) }
   style = if found.busy_crews == crews { styles.caution } else { styles.good }
   match found.busy_crews {
