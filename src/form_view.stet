@@ -2,7 +2,7 @@
 import extra/term_ui as ui
 import extra/tui { Style }
 import ./app { App }
-import ./form { Choice, Field, Form }
+import ./form { Choice, Field, Form, Label }
 import ./names
 import ./styles
 
@@ -11,8 +11,10 @@ const max_width = 80
 const border_width = 4
 const label_width = 27
 
-// The room for a choice beside the longest label that a name has, which is "› Screen ".
-const max_choice_width = max_width - border_width - 9
+// Only a film's or a screen's name makes a choice wide, and the screen's has the longer label.
+const name_label_width = tui.display_width("› {Label.screen.text} ")
+const max_choice_width = max_width - border_width - name_label_width
+const max_option_width = max_choice_width - tui.display_width(between_arrows(""))
 
 pub fn show(edit app: App) {
   edit dialog = app.dialog else return
@@ -46,7 +48,11 @@ fn choice_width(field: Field) -> Int {
   )
 }
 
-fn option_text(option: Str) -> Text { "‹ {names.whole(option, max_choice_width - 4)} ›" }
+fn option_text(option: Str) -> Text {
+  between_arrows(names.shortened_if_very_long(option, max_option_width))
+}
+
+fn between_arrows(text: Str) -> Text { "‹ {text} ›" }
 
 // Returns true at Enter.
 fn field_row(edit field: Field) -> Bool {
@@ -73,6 +79,8 @@ fn field_row(edit field: Field) -> Bool {
 fn words_input(name: Str, edit text: Text) -> Bool {
   if ui.has_focus(name) { return ui.text_input(name, edit text) }
   ui.label(names.shortened(text, min_width - border_width - label_width), width: :fill)
+
+  // The label stands in for the input, which still has to be there for the focus to come back to.
   ui.text_input(name, edit text, width: :fixed(0))
 }
 

@@ -19,7 +19,7 @@ pub fn shortened(name: Str, columns: Int) -> Text {
   tui.truncate(name, max(columns - tui.display_width(end), 0)) + end
 }
 
-// For a place that can wrap, where only a very long name is shortened.
-pub fn whole(name: Str, columns: Int) -> Text {
+// For a place that can wrap, where a name may be wider than the columns.
+pub fn shortened_if_very_long(name: Str, columns: Int) -> Text {
   if unicode.grapheme_count(name) <= longest_whole_name { name } else { shortened(name, columns) }
 }

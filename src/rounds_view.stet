@@ -38,7 +38,7 @@ pub fn show(app: App) {
 
 // The remarks go under a name that leaves no room for them.
 fn screen_to_clean(plan: Plan, index: Size, columns: Size) {
-  name = names.whole(plan.week.screens[plan.slots[index].screen].name, columns)
+  name = names.shortened_if_very_long(plan.week.screens[plan.slots[index].screen].name, columns)
   width = max(tui.display_width(name), min_name_width)
   if width + remarks_width <= columns {
     ui.label(name, width: :fixed(width))

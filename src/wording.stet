@@ -1,4 +1,5 @@
-// Says in words what the plan holds for a showing.
+// The sentences that are put together from a plan: a showing's details, what's said about
+// premieres, and what came of a fill.
 import extra/tui
 import ./calendar { Day, Thursday, Time, clock_text, short_date }
 import ./clashes { Clash }
