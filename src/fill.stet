@@ -68,6 +68,8 @@ pub fn filled(plan: Plan, request: Request) -> Plan {
 
     // Each showing does no harm to the plan before it, so together they do none to the first.
     invariant is_harmless(plan, so_far)
+
+    // A showing is only added while one is owed, so the last can't go past the promise.
     invariant if request.amount == :owed { stays_within_promise(plan, so_far, request) }
     invariant every each in open {
       request.first_day <= each.day <= request.last_day and each.from >= request.first_start
@@ -323,6 +325,5 @@ pub proof fn it_allows_for_neighbors(before: Plan, after: Plan, index: Size, sid
     spillover.leaves_time(after.week, ours, after.neighbors, side, at)
   }
 
-  prove after.slots[index] == timeline.slot_of(after.week, ours)
   spillover.slots_are_enough(after.week, ours, after.neighbors, side, at)
 }

@@ -118,9 +118,4 @@ pub proof fn slots_are_enough(
   }
 
   claim leaves_time(week, ours, neighbors, side, at)
-
-  spec other = neighbors.on(side)
-  spec seen = seen_from(week.screens, other, side)[at]
-  prove describes(timeline.slots_of(other)[at], other.showings[at], other)
-  prove seen.screen == slot.screen
 }

@@ -186,9 +186,6 @@ pub proof fn it_allows_for_neighbors(plan: Plan, index: Size, start: Time, side:
     spillover.leaves_time(plan.week, ours, plan.neighbors, side, at)
   }
 
-  spec slots = moved(plan, index, start)
-  prove slots[index] == timeline.slot_of(plan.week, ours)
-  prove slots[plan.week.showings.size..] == spillover.slots(plan.week, plan.neighbors)
   spillover.slots_are_enough(plan.week, ours, plan.neighbors, side, at)
 }
 
