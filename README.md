@@ -1,16 +1,41 @@
 # Cinema Showtime Grid
 
-A full-screen terminal program for preparing a cinema's week. Enter the screens, the films and their start times. The grid works out when each showing ends after its trailers, assigns the cleaning crews, and flags clashes and crowds in the lobby. It offers the nearest workable start for a flagged showing, fills a screen with a film's showings, counts showings toward each distributor's promise, and exports the listings.
+This is a full-screen terminal program for the manager who prepares a cinema's week. You enter the screens, the films and their start times. The grid works out when each showing ends after its trailers, assigns the cleaning crews, and flags clashes and crowds in the lobby. It offers the nearest workable start for a flagged showing, fills a screen with a film's showings, counts showings toward what each distributor was promised, and exports the listings.
 
-## Running it
+## Your first week
+
+Build the program, and give it a folder to keep the cinema's weeks in. It makes the folder if there's none. The terminal should be at least 80 by 24.
 
     stet build
+    tmp/main tmp/mi-cine --week 2027-01-14
+
+1. **Add two screens.** Press `3` for the screens tab, and then `a` and Enter, twice over. That adds Sala 1 and Sala 2, which have 150 seats and take 15 minutes to clean.
+2. **Add a film.** Press `2` for the films tab, and then `a`. Type `Cenote`, Tab, `105`, Tab, `14`, Tab, `7` and Enter. The film runs 105 minutes, and is promised 14 dubbed showings and 7 subtitled ones, so it's "21 short".
+3. **Add a showing.** Press `1` for the grid, Up for Sala 1, and then `a`. Type `1600` and Enter. With its trailers, the showing takes 16:00-18:00.
+4. **Add one that clashes.** Press `a`, and type `1800` and Enter. Both showings get an `X`, and the lines below say "No time to clean" and "Nearest workable start: 18:15".
+5. **Take the suggestion.** Press `s`, and the header has "0 flagged".
+6. **Copy Thursday to the rest of the week.** Press `c`, then `a` to choose "All the other days", and Enter. That meets the dubbed promise, and leaves "7 owed".
+7. **Let the program place the rest.** Press Down for Sala 2, and then `f` and Enter. It adds a subtitled showing to each day, and the header has "0 owed".
+8. **Export the listings** with `x`, and quit with `q`.
+
+The folder now has the week in `2027-01-14.json`, and its listings in `cartelera-2027-01-14.csv` and `cartelera-2027-01-14.txt`. The last is for the public, and begins:
+
+    CARTELERA
+
+    Jueves 14 de enero de 2027
+    Cenote  DOB  Sala 1  16:00  18:15
+    Cenote  SUB  Sala 2  11:00
+
+There's no key for saving, since each change is saved within a moment. A week runs from Thursday to Wednesday, and without `--week` you get the coming one. A new week starts with the screens and films of the latest one before it, and is checked against those saved just before and after it.
+
+To try a larger cinema, open a copy of the sample, which is a Thursday with some trouble in it:
+
     cp -r sample tmp/cine
     tmp/main tmp/cine --week 2027-01-14
 
-That opens a sample Thursday with some trouble in it. Press `n` to go to the next flag and `s` to take its suggestion if it has one, until none are left. Then `c`, `a`, Enter copies the day to all the others, `2` shows the promises, and `x` exports.
+Press `n` to go to the next flag and `s` to take its suggestion if it has one. After five times, none are left. Then `c`, `a`, Enter meets every promise.
 
-For your own cinema, name a new folder, as in `tmp/main tmp/mi-cine`. A week runs from Thursday to Wednesday, and without `--week` you get the coming one. Each change is saved in the folder within a moment, and the week is checked against those saved just before and after it. The terminal should be at least 80 by 24.
+## Keys and marks
 
 | Key | What it does |
 |-|-|
@@ -27,16 +52,11 @@ For your own cinema, name a new folder, as in `tmp/main tmp/mi-cine`. A week run
 
 In a form, a dim value stays unless you type another, and a letter jumps to the choice that begins with it. Alt-B and Alt-F move by a word, Alt-D deletes one, and Esc cancels.
 
-To have the program find the times, press `f` and choose the film, version, screen, days and hours. It adds what's owed, or as many as fit, evening out the days and taking the earliest workable starts. One `u` takes back the whole fill. With 16 screens, 4 crews and 450 showings it takes under two seconds, and it's slower in a larger cinema that's very short of crews.
-
 In the grid, `#2` is the crew that cleans after a showing. `X` marks an overlap or no time to clean, `C` no free crew, and `L` a crowded lobby. The strips below show how full the lobby is and how many crews are busy, with `!` where either is overwhelmed.
 
-## If a week was changed elsewhere
+## Filling a screen
 
-In a synced folder, or after a backup is put back, the open week's file may no longer hold what the program last read or wrote. The program then leaves it alone, and says "Not saved: the week's file was changed elsewhere". Nothing is merged, so choose which to keep:
-
-- **The file's week.** Press `q`, which prints your week and exits with 1. Open the week again, and make your changes again.
-- **Your week.** With the program still open, move the week's file out of the folder. Yours is then saved in its place, and you have the other to compare.
+To have the program find the times, press `f` and choose the film, version, screen, days and hours. It adds what's owed, or as many as fit, evening out the days and taking the earliest workable starts. One `u` takes back the whole fill. With 16 screens, 4 crews and 450 showings it takes under two seconds, and it's slower in a larger cinema that's very short of crews.
 
 ## Premieres
 
@@ -50,10 +70,18 @@ The films tab, the header, the export's warning and a fill all allow for premier
 
 A change that leaves a film with fewer premieres in the open week is still made, but says "Careful: 2 premieres no longer count." That may be a suggestion that moves one before midnight, a copied day, or a fill that shows the film earlier in the week. Press `u` to take it back. An undo gives no such warning.
 
+## If a week was changed elsewhere
+
+In a synced folder, or after a backup is put back, the open week's file may no longer hold what the program last read or wrote. The program then leaves it alone, and says "Not saved: the week's file was changed elsewhere". Nothing is merged, so choose which to keep:
+
+- **The file's week.** Press `q`, which prints your week and exits with 1. Open the week again, and make your changes again.
+- **Your week.** With the program still open, move the week's file out of the folder. Yours is then saved in its place, and you have the other to compare.
+
 ## Limits
 
 - **Clock changes aren't allowed for.** Every day has 24 hours. In a border city such as Tijuana, a film that plays through 02:00 on the night that the clocks go forward ends an hour later than the grid says, so a start that the program finds for later that night may be too early.
 - **The weeks on either side are judged with the open week's crews and lobby,** even if their own house rules differ. So a start that's clear in this week, even one from a suggestion or a fill, can put a `C` or an `L` on a showing of a week with fewer crews or a smaller lobby. You only see that flag on opening that week, late on its Wednesday night or early on its Thursday.
+- **A large rush can be flagged though the crews could do it.** The search for an order in which to clean has a limit, so it can miss one when many more than five screens empty together. In a rush that can't be done, more showings may be flagged than need be.
 - **Changing a film's title or promise, or a premiere's version, gives no warning,** though the next week's count can fall. The open week still has as many premieres, so look at the next week's films tab after such a change.
 - **A change that's made elsewhere at the very moment of saving can be missed,** and saved over. The file is only checked as it's saved, so you also won't hear of an earlier one until your own next change.
 - **A screen is only followed through the changes that this program records.** One that's renamed here stays the same screen in the weeks on either side, whatever else is renamed, added or deleted. But after a change by an older version, or to a file's names by hand, a screen is the one with the same name, or else one in the same position whose name is new. That can be the wrong one, and then an overlap between the weeks is missed. The record is each screen's `identity` in the week's file, and an older version won't open a file that has it.
@@ -63,17 +91,17 @@ A change that leaves a film with fewer premieres in the open week is still made,
 
 ## What's proved
 
-These hold for any week. Working out the crews, the flags and a suggestion always finishes, and doesn't crash, unless trillions of showings overflow the lobby's count.
+`stet prove` shows that these rules hold for any week. They're about what the program works out, and not about its keys or what it draws.
 
-The proofs are about what the program works out. The keys, the forms, the messages and what's drawn are only tested.
+Working out the crews, the flags and a suggestion always finishes, and doesn't crash, unless trillions of showings overflow the lobby's count.
 
-No week is opened without reading the weeks before and after it. The rules below allow for their showings that come within a day of it, judged with the open week's crews and lobby. A screen in those weeks is proved to be matched with the one that it's recorded to be, or else with one that has its name and isn't recorded to be another. Finding their files, bringing in no showing that doesn't belong, and writing and reading that record, by which a renamed screen is known, are only tested.
+No week is opened without reading the weeks before and after it. The rules below allow for their showings that come within a day of it, judged with the open week's crews and lobby. A screen in those weeks is proved to be matched with the one that it's recorded to be, or else with one that has its name and isn't recorded to be another.
 
 **Crews and flags**
 - A showing ends after its trailers and its film. It gets a crew for the screen's whole cleaning time, once the film is over, and no crew is in two places at once.
 - No screen waits while any crew has a gap that's long enough to clean it sooner. So "No free crew" means that the screen could be cleaned in time, but no crew has room for it among its other cleanings. That doesn't say that those are in the best order.
 - A showing of the open week is flagged exactly when its screen isn't cleaned between it and another, or the lobby is over capacity while its audience waits. The flag has its worst clash, with the right cause, and the largest crowd that it's in.
-- A cleaning that isn't marked "too late" has its screen empty throughout. That none is marked needlessly is only tested.
+- A cleaning that isn't marked "too late" has its screen empty throughout.
 
 **Suggestions**
 - Moving a showing to its suggested start leaves time, on both sides, for the earlier film to end and a free crew to clean. It makes no new clash on any screen, and flags no other showing that was clear. Its audience then fits in the lobby, or has it to itself if it's too large alone.
@@ -87,40 +115,57 @@ No week is opened without reading the weeks before and after it. The rules below
 - Filling what's owed never goes past the promise, counting its premieres.
 - A fill always finishes, and its search for a day's next start passes over none that's workable.
 - A fill is one change to undo, and none if it adds nothing.
-- It isn't proved that a fill adds enough. That it goes on until the promise is met or the room runs out is only tested, and so is the order of the days.
 
 **After midnight**
 - A clock time from 00:00 to 05:59 is placed at the end of its business day, after the evening. A day's row for a screen has just that business day's showings, each once and in order.
 - A showing's business date is that of the day that it was entered for. Its calendar date is the next one if it starts after midnight, and otherwise the same. That holds under the grid and in the CSV.
-- For each export, every showing is picked once. On the page it goes under its business date, and its time gets `*` just when it's after midnight. Laying out the two files, and the names of days and months, are only tested.
+- For each export, every showing is picked once. On the page it goes under its business date, and its time gets `*` just when it's after midnight.
 - Given the local date and hour, the coming week is the next one to open at 06:00 on a Thursday.
 
 **Promises**
 - Each showing counts once, toward its own film and version alone. No screen has two showings with the same start, even in a file that was edited by hand.
 - A promise's count is the week's own showings and its premieres, as they're described above, and nothing else. No premiere counts for two films, or is taken from a promise of its own week that needs it.
-- Every change but an undo works out how many of the open week's premieres it costs, film by film. That the warning is then shown, and that deleting a film costs none, are only tested.
+- Every change but an undo or a film's deletion works out how many of the open week's premieres it costs, film by film.
 - Adding, changing or deleting a showing touches no other, and moves the counts by that showing alone. A copied day counts in place of the day that it replaces. Changing or deleting a film or a screen leaves each showing with its own film, version and screen.
 - What's owed for a film is the sum of what it's short in each version, and the week's total is the sum over its films. Extra showings never make up for missing ones.
 
 **Saving**
 - A file is only ever replaced whole, and none is removed.
-- No week is saved until the folder has been locked and a week has been read. That the folder stays locked is only tested.
-- The week is only written where the save has just found no file, or one that holds what the program last read or wrote there, or was writing when a save failed. That it starts from the bytes that the week was read from is only tested.
+- No week is saved until the folder has been locked and a week has been read.
+- The week is only written where the save has just found no file, or one that holds what the program last read or wrote there, or was writing when a save failed.
 - After a save fails, the week counts as unsaved until one succeeds. If the last try on quitting fails, something is printed.
-- When a week is saved, under what name, and what's in the file or the print are only tested.
 
 ## What's only tested
 
-- The keys, the forms and what's drawn, including reading typed times, the wording and mark for each kind of clash, the strips, long names, the export's warning, and that undo goes back a change at a time. Random typed edits, copies and undos are compared with a plain list of showings and its number owed.
-- That the header, the films tab, a fill and the export's warning show the same number owed. They all get it from the count that's proved. The line about premieres is only tested too.
-- That working on a week leaves the other weeks' files as they were.
-- Which showings a fill adds, which is compared with following its steps by hand in random weeks, and how long it takes.
-- The text of the listings, which is read back for random weeks.
-- That a screen stays the same screen, from either week, through random renaming, adding and deleting in four weeks in a row.
-- That the night between two weeks gets the same flags and suggestions as any other night.
-- Saving and loading, under crashes, a full disk, a failure at each step of a save, a second copy of the program, a swapped folder, and random changes to the file from elsewhere.
-- The order in which crews take screens. For five screens that empty together, it's compared with trying every order. The search has a limit, so a much larger rush can be flagged though some order would get through it. In a rush that can't be done, more showings may be flagged than need be.
+Nothing in this section is proved. `stet test --scripts` runs the tests.
+
+**The interface**
+- The keys, the forms, the messages and what's drawn are tested by typing at the program. That includes reading typed times, the wording and mark for each kind of clash, the strips, long names and the export's warning.
+- Random typed edits, copies and undos are compared with a plain list of showings and its number owed, which also shows that undo goes back a change at a time.
+
+**The weeks on either side**
+- Tests check that the right files are found, that no showing is brought in that doesn't belong, and that the night between two weeks gets the same flags and suggestions as any other night.
+- A renamed screen is known by a record in the week's file. Writing and reading that record are tested with random renaming, adding and deleting in four weeks in a row.
+
+**Crews**
+- The order in which crews take five screens that empty together is compared with trying every order.
+- Random days check that no cleaning is marked "too late" needlessly.
+
+**Fills**
+- It isn't proved that a fill adds enough. Which showings it adds, the order of the days, and that it goes on until the promise is met or the room runs out are compared with following its steps by hand in random weeks.
+- How long a fill takes is measured on the built program.
+
+**Promises and premieres**
+- Tests check that the header, the films tab, a fill and the export's warning show the same number owed. They all get it from the count that's proved.
+- Tests also check the line about premieres, that the warning is shown when a change costs some, and that deleting a film costs none.
+
+**The listings**
+- The layout of the two files, and the names of days and months, are tested by examples and by reading back the listings of random weeks.
+
+**Saving**
+- Tests check when a week is saved, under what name, and what's in the file or the print. They also check that the folder stays locked, that the first save compares the file with the bytes that the week was read from, and that the other weeks' files are left as they were.
+- Saving and loading are tried under crashes, a full disk, a failure at each step of a save, a second copy of the program, a swapped folder, and random changes to the file from elsewhere.
 
 ## What's checked as it runs
 
-A week's file is checked as it's read: the ranges of its numbers, that each showing's film and screen exist, and that no two start together on a screen. That two films or screens don't share a name is checked by the forms, and not in a file that was edited by hand.
+A week's file is checked as it's read: its numbers have to be in range, each showing's film and screen have to exist, and no two showings may start together on a screen.

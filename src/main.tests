@@ -63,6 +63,36 @@ test "a week is entered from nothing, and is there the next time" with scenarios
   })
 }
 
+test "README.md's first week goes as it says" with scenarios {
+  scenarios.run(main, autostart: false, () => {
+    program = open()
+    for (keys, expected) in [
+      ("3a\ra\r", "Sala 2"),
+      ("2aCenote\t105\t14\t7\r", "21 short"),
+      ("1{up}a1600\r", "16:00-18:00"),
+      ("a1800\r", "No time to clean"),
+      ("", "Nearest workable start: 18:15"),
+      ("s", " 0 flagged"),
+      ("ca\r", " 7 owed"),
+      (down, "Press a to add a showing here."),
+      ("f\r", " 0 owed"),
+      ("x", "Exported"),
+    ] {
+      press(program, keys, expected)
+    }
+
+    quit(program)
+    expect (read_file("cine/cartelera-2027-01-14.txt") else "").starts_with("""
+      CARTELERA
+
+      Jueves 14 de enero de 2027
+      Cenote  DOB  Sala 1  16:00  18:15
+      Cenote  SUB  Sala 2  11:00
+
+      """)
+  })
+}
+
 const sample: Str = embed "../sample/2027-01-14.json"
 
 test "the sample is finished by taking its suggestions and copying its day" with scenarios {
