@@ -185,7 +185,7 @@ pub fn booked_late(shows: [LateShow]) -> Week {
   }))
 }
 
-// The showings of a week that count toward the next, picked out one by one as NOTES.md says.
+// The showings of a week that count toward the next, picked out one by one as README.md says.
 pub fn premieres_by_hand(earlier: Week) -> List<Showing> {
   var found = List<Showing>(), kept = List<Showing>()
   for each in earlier.showings {
