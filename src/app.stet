@@ -397,7 +397,7 @@ fn App.put_showing(edit self, index: Size?, showing: Showing) {
 
 fn App.put_house(edit self, house: House) {
   var week = copy @plan.week
-  week.house = house
+  week.change_house(house)
   @change_to(week)
 }
 

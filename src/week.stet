@@ -147,6 +147,9 @@ pub spec fn is_copied(before: Week, after: Week, from: Day, to: Day) -> Bool {
         + before.showings.filter(each => each.day == from).map(each => Showing { ..each, day: to })
 }
 
+// If App set this field itself, the proof of Week's claims would take on App's assumptions.
+pub fn Week.change_house(edit self, house: House) { @house = house }
+
 pub fn Week.add_screen(edit self, take screen: Screen) {
   claim @screens == old @screens + [old screen]
   claim @house == old @house and @films == old @films and @showings == old @showings
